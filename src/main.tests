@@ -1,0 +1,55 @@
+// These tests run the real main on a simulated network, disk and clock.
+import server/scenarios { checkpoint, power_loss, send_sigterm, set_disk_fault, start, write_bytes }
+import ./client { send }
+
+with scenarios
+
+fn with_server(scene: fn()) { scenarios.run(main, settings: client.server_settings, scene) }
+
+test "a pile survives a power failure, and its name can't be used again" {
+  with_server(() => {
+    expect send("ann", "PILE north 4") == "OK"
+    power_loss()
+    start([])
+    expect send("bo", "PILE north 9") == "ERR exists there is already a pile north"
+    expect send("bo", "PILES") == "LIST 1\nnorth stations=4"
+  })
+}
+
+test "a write that can't be saved isn't visible" {
+  with_server(() => {
+    set_disk_fault(:full)
+    expect send("ann", "PILE north 4") == "ERR down nothing was saved"
+    expect send("ann", "PILES") == "LIST 0"
+    set_disk_fault(:ok)
+    expect send("ann", "PILE north 4") == "OK"
+  })
+}
+
+test "a line that isn't a command closes the connection, and the lines after it aren't run" {
+  with_server(() => {
+    expect send("ann", "PILE north") == "ERR bad usage: PILE name stations"
+    reply = write_bytes("ann", "HELLO\nPILE north 4\n", 1s)
+    expect reply.bytes() == "ERR unknown that isn't a command\n"
+    expect reply.is_closed()
+    expect send("bo", "PILES") == "LIST 0"
+  })
+}
+
+test "a line that's too long closes the connection" {
+  with_server(() => {
+    reply = write_bytes("ann", "PILE {"n".repeat(2_000)} 4\n", 1s)
+    expect reply.bytes() == "ERR bad a line has at most 1024 bytes\n"
+    expect reply.is_closed()
+  })
+}
+
+test "a shutdown doesn't wait for an idle client" {
+  with_server(() => {
+    expect send("ann", "PILES") == "LIST 0"
+    since = checkpoint()
+    send_sigterm()
+    expect since.exit_codes() == [0]
+    expect checkpoint().at - since.at < 1000
+  })
+}

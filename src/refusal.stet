@@ -1,0 +1,14 @@
+// Why a request was refused. The client gets "ERR", the code and the explanation.
+
+pub type Code =
+  | unknown  // The line isn't a command.
+  | bad      // An argument is missing, malformed or out of range.
+  | missing  // Nothing has that name or number.
+  | exists   // Something already has that name or number.
+  | full     // One of the server's size limits has been reached.
+
+pub data Refusal { code: Code, explanation: Text }
+
+pub fn Refusal.new(code: Code, take explanation: Text) -> Refusal { Refusal { code, explanation } }
+
+pub fn Refusal.reply(self) -> Text { "ERR {@code.name} {@explanation}" }
