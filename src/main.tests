@@ -1,18 +1,40 @@
 // These tests run the real main on a simulated network, disk and clock.
 import server/scenarios { checkpoint, power_loss, send_sigterm, set_disk_fault, start, write_bytes }
-import ./client { send }
+import ./client { send, sign_in }
 
 with scenarios
 
-fn with_server(scene: fn()) { scenarios.run(main, settings: client.server_settings, scene) }
+// Ann and Bo are signed in when the scene begins.
+fn with_server(scene: fn()) {
+  scenarios.run(main, settings: client.server_settings, () => {
+    sign_in("ann")
+    sign_in("bo")
+    scene()
+  })
+}
+
+test "nothing runs without a controller's token" {
+  with_server(() => {
+    (first_line, explanation) = each(
+      ("PILE south 4", "begin with LOGIN token"),
+      ("LOGIN", "begin with LOGIN token"),
+      ("LOGIN test-token-for-eve", "that isn't a controller's token"),
+    )
+    reply = write_bytes("eve", "{first_line}\nPILE north 4\n", 1s)
+    expect reply.bytes() == "ERR denied {explanation}\n"
+    expect reply.is_closed()
+    expect send("ann", "PILES") == "LIST 0"
+  })
+}
 
 test "a pile survives a power failure, and its name can't be used again" {
   with_server(() => {
     expect send("ann", "PILE north 4") == "OK"
     power_loss()
     start([])
-    expect send("bo", "PILE north 9") == "ERR exists there is already a pile north"
-    expect send("bo", "PILES") == "LIST 1\nnorth stations=4"
+    sign_in("cy")
+    expect send("cy", "PILE north 9") == "ERR exists there is already a pile north"
+    expect send("cy", "PILES") == "LIST 1\nnorth stations=4"
   })
 }
 

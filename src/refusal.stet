@@ -2,6 +2,7 @@
 
 pub type Code =
   | unknown  // The line isn't a command.
+  | denied   // The client hasn't signed in.
   | bad      // An argument is missing, malformed or out of range.
   | missing  // Nothing has that name or number.
   | exists   // Something already has that name or number.

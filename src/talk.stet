@@ -1,6 +1,8 @@
 // Handles one connection. A write gets its reply only once it's on disk.
 import error
 import net
+import server/auth_throttle
+import server/config
 import server/listener
 import server/rules
 import ./protocol { Request }
@@ -16,10 +18,15 @@ pub const options: listener.Options = listener.Options {
   shutdown_timeout: 4s,
 }
 
-pub fn handle_connection(edit connection: listener.Connection) {
+pub fn handle_connection(edit connection: listener.Connection, controllers: config.Tokens) {
+  first_line = next_line(edit connection)
+  controller = sign_in(connection.socket, first_line, controllers) catch refused {
+    return connection.send("{refused.reply()}\n")
+  }
+
+  connection.send("OK {controller}\n")
   loop {
-    connection.mark_idle()  // A shutdown doesn't wait for a connection that is between requests.
-    line = connection.read_line(max_line_size)
+    line = next_line(edit connection)
     reply = respond(protocol.parse(line)) catch e {
       match e {
         // The client may be speaking another protocol, so its later lines mustn't run as commands.
@@ -31,6 +38,22 @@ pub fn handle_connection(edit connection: listener.Connection) {
     }
 
     connection.send("{reply}\n")
+  }
+}
+
+fn next_line(edit connection: listener.Connection) -> List<u8> {
+  connection.mark_idle()  // A shutdown doesn't wait for a connection that is between requests.
+  connection.read_line(max_line_size)
+}
+
+// Returns the controller's name.
+fn sign_in(socket: net.Conn, line: [u8], controllers: config.Tokens) -> Text {
+  ["LOGIN", token] =
+    line.utf8_lossy().words().list()[..] else fail Refusal(:denied, "begin with LOGIN token")
+  match auth_throttle.verify_token_text(socket, token, controllers) {
+    :valid(name) => name
+    :invalid => fail Refusal(:denied, "that isn't a controller's token")
+    :try_later => fail Refusal(:denied, "too many wrong tokens, so try later")
   }
 }
 
