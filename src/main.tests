@@ -34,7 +34,8 @@ test "a pile survives a power failure, and its name can't be used again" {
     start([])
     sign_in("cy")
     expect send("cy", "PILE north 9") == "ERR exists there is already a pile north"
-    expect send("cy", "PILES") == "LIST 1\nnorth stations=4"
+    expect send("cy", "PILES")
+      == "LIST 1\nnorth stations=4 deposited=0.000 remaining=0.000 reclaimed=0.000"
   })
 }
 
@@ -73,5 +74,20 @@ test "a shutdown doesn't wait for an idle client" {
     send_sigterm()
     expect since.exit_codes() == [0]
     expect checkpoint().at - since.at < 1000
+  })
+}
+
+test "whatever fails, a deposit is whole or absent, and repeating it doesn't count it twice" {
+  with_server(() => {
+    deposit = "DEPOSIT 1 north 1 4 400 fe=60 sio2=4 al2o3=2 p=0.1"
+    expect send("ann", "PILE north 4") == "OK"
+    first_reply = simulate(() => send("ann", deposit))
+
+    sign_in("cy")
+    second_reply = send("cy", deposit)
+    expect second_reply == "ERR exists there is already a lot 1"
+      or (second_reply == "OK" and first_reply != "OK")
+    expect send("cy", "PILES")
+      == "LIST 1\nnorth stations=4 deposited=400.000 remaining=400.000 reclaimed=0.000"
   })
 }

@@ -1,26 +1,46 @@
 // Parses a line into a request. README.md lists the commands.
+import ./ore { Analyte, Grade }
 import ./refusal { Refusal }
-import ./units { Name, Station }
+import ./units { Amount, LotId, Name, Percent, Station, Thousandths, Tonnes }
+import ./yard { Deposit }
 
-pub type Request = add_pile(name: Name, length: Station) | query(Query)
+pub type Request = command(Command) | query(Query)
+
+// A request that changes the records.
+pub type Command = add_pile(name: Name, length: Station) | deposit(Deposit)
 
 // A request that changes nothing.
-pub type Query = | piles
+pub type Query = piles | stations(pile: Name) | layers(pile: Name, station: Station) | lot(LotId)
 
 pub fn parse(line: [u8]) -> Request {
   text = line.utf8() else fail Refusal(:unknown, "that isn't UTF-8 text")
   match text.words().list()[..] {
-    ["PILE", name, length] => :add_pile(parse_name(name), parse_station(length))
+    ["PILE", name, length] => :command(:add_pile(parse_name(name), parse_station(length)))
+    ["DEPOSIT", lot, pile, first, last, tonnes, fe, sio2, al2o3, p] => :command(:deposit(Deposit {
+      lot: parse_lot(lot),
+      pile: parse_name(pile),
+      first: parse_station(first),
+      last: parse_station(last),
+      tonnes: parse_amount(tonnes),
+      grade: parse_grade(fe, sio2, al2o3, p),
+    }))
     ["PILES"] => :query(:piles)
+    ["STATIONS", pile] => :query(:stations(parse_name(pile)))
+    ["LAYERS", pile, station] => :query(:layers(parse_name(pile), parse_station(station)))
+    ["LOT", lot] => :query(:lot(parse_lot(lot)))
     [command, ..] if usage(command) is some(form) => fail Refusal(:bad, "usage: {form}")
     else => fail Refusal(:unknown, "that isn't a command")
   }
 }
 
 table usage(command: Str) -> Str? {
-  "PILE"  => "PILE name stations"
-  "PILES" => "PILES"
-  else    => none
+  "PILE"     => "PILE name stations"
+  "DEPOSIT"  => "DEPOSIT lot pile first last tonnes fe=% sio2=% al2o3=% p=%"
+  "PILES"    => "PILES"
+  "STATIONS" => "STATIONS pile"
+  "LAYERS"   => "LAYERS pile station"
+  "LOT"      => "LOT lot"
+  else       => none
 }
 
 fn parse_name(word: Str) -> Name {
@@ -33,4 +53,41 @@ fn parse_station(word: Str) -> Station {
   }
 
   fail Refusal(:bad, "a station is a number from 1 to {units.max_stations}")
+}
+
+fn parse_lot(word: Str) -> LotId {
+  LotId(word.parse_digits(10) else fail Refusal(:bad, "a lot is a whole number"))
+}
+
+fn parse_amount(word: Str) -> Amount {
+  if Tonnes.read(word) is some(tonnes) and Amount.of(tonnes) is some(amount) { return amount }
+  fail Refusal(:bad, "tonnes are from 0.001 to {units.max_tonnes}, with at most 3 decimals")
+}
+
+fn parse_percent(word: Str) -> Percent {
+  if Thousandths.read(word) is some(number) and Percent.of(number) is some(percent) {
+    return percent
+  }
+
+  fail Refusal(:bad, "a percentage is from 0 to 100, with at most 3 decimals")
+}
+
+fn parse_grade(fe: Str, sio2: Str, al2o3: Str, p: Str) -> Grade {
+  grade = Grade {
+    fe: parse_percent(value_of("fe", fe)),
+    sio2: parse_percent(value_of("sio2", sio2)),
+    al2o3: parse_percent(value_of("al2o3", al2o3)),
+    p: parse_percent(value_of("p", p)),
+  }
+
+  if grade.fe + grade.sio2 + grade.al2o3 + grade.p > 100 {
+    fail Refusal(:bad, "the grade adds up to more than 100 percent")
+  }
+
+  grade
+}
+
+// Returns what follows "label=" in a word.
+fn value_of(label: Str, word: Str) -> Str {
+  word.strip_prefix("{label}=") else fail Refusal(:bad, "expected {label}= next")
 }

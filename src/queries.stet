@@ -1,12 +1,18 @@
 // The commands that only read the records.
+import ./ore
 import ./protocol { Query }
-import ./state { State }
+import ./refusal { Refusal }
+import ./state { Signature, State }
+import ./units { LotId, Name, Station, Tonnes }
+import ./yard { Yard }
 
 // Returns the reply.
 pub fn answer(state: State, query: Query) -> Text {
   match query {
-    :piles =>
-      listing(state.yard.piles.all().map(row => "{row.key()} stations={row.value().length}"))
+    :piles => listing(state.yard.piles.all().keys().map(pile => describe_pile(state.yard, pile)))
+    :stations(pile) => listing(list_stations(state.yard, pile))
+    :layers(pile, station) => listing(list_cells(state.yard.stack(pile, station).layers))
+    :lot(id) => "OK {describe_lot(state, id)}"
   }
 }
 
@@ -14,4 +20,44 @@ fn listing(lines: [Text]) -> Text {
   var reply = "LIST {lines.size}"
   for line in lines { reply.add("\n{line}") }
   reply
+}
+
+fn describe_pile(yard: Yard, pile: Name) -> Text {
+  var deposited: Tonnes = 0, remaining: Tonnes = 0, reclaimed: Tonnes = 0
+  for row in yard.stacks.all().under(pile) {
+    stack = row.value()
+    deposited += stack.deposited
+    remaining += stack.remaining()
+    reclaimed += stack.reclaimed
+  }
+
+  "{pile} stations={yard.pile(pile).length} "
+    + "deposited={deposited} remaining={remaining} reclaimed={reclaimed}"
+}
+
+fn list_stations(yard: Yard, pile: Name) -> List<Text> {
+  var lines = List<Text>()
+  for station in 1..=yard.pile(pile).length {
+    layers = yard.stack(pile, station).layers
+    lines.push("{station} layers={layers.size} {ore.mix(layers).describe()}")
+  }
+
+  lines
+}
+
+// The highest cell comes first.
+fn list_cells(cells: [ore.Cell]) -> List<Text> {
+  cells.reversed().map(cell => "lot={cell.lot} {ore.mix([cell]).describe()}")
+}
+
+fn describe_lot(state: State, id: LotId) -> Text {
+  lot = state.lots.get(id) else fail Refusal(:missing, "there is no lot {id}")
+  deposit = lot.deposit
+  blend = ore.mix([ore.Cell { lot: id, tonnes: deposit.tonnes, grade: deposit.grade }])
+  "pile={deposit.pile} first={deposit.first} last={deposit.last} {blend.describe()} "
+    + describe_signature(lot.signature)
+}
+
+fn describe_signature(signature: Signature) -> Text {
+  "by={signature.controller} at={signature.at}"
 }

@@ -1,9 +1,19 @@
 // The saved records, and the rules that every change to them has to follow.
 import server/saved_state
 import server/store
-import ./yard { Yard }
+import ./refusal { Refusal }
+import ./units { LotId }
+import ./yard { Deposit, Yard }
 
-pub type State { pub yard: Yard = Yard.new() }
+// Who did something, and when.
+pub data Signature { controller: Text, at: Moment }
+
+pub data Lot { deposit: Deposit, signature: Signature }
+
+pub type State {
+  pub yard: Yard = Yard.new(),
+  pub readonly lots: store.Table<LotId, Lot> = store.Table(),
+}
 
 pub State is store.Tables
 
@@ -11,5 +21,23 @@ pub const database = saved_state.Database<State>.new()
 
 pub State is saved_state.Stored {
   // This runs after every change, and nothing is saved if a rule is broken.
-  fn rules(_before: State, _after: State, edit _tx: saved_state.Tx) {}
+  fn rules(before: State, after: State, edit tx: saved_state.Tx) {
+    deposited = after.lots.total_change(before.lots, lot => lot.deposit.tonnes.units)
+    remaining = after.yard.stacks.total_change(before.yard.stacks, stack => stack.remaining().units)
+    tx.guard_rule("tonnes deposited equal tonnes remaining", deposited == remaining)
+
+    tx.guard_rule("a lot's record never changes", after.lots.all_old_rows(before.lots, _ => false))
+  }
+}
+
+pub fn State.new() -> State { State {} }
+
+// A lot's number can't be used twice, so it's safe to repeat a deposit whose reply was lost.
+pub fn State.record_deposit(edit self, deposit: Deposit, signature: Signature) {
+  if @lots.has(deposit.lot) {
+    fail Refusal(:exists, "there is already a lot {deposit.lot}")
+  }
+
+  @yard.deposit(deposit)
+  @lots.insert(deposit.lot, Lot { deposit, signature })
 }

@@ -5,10 +5,11 @@ import server/auth_throttle
 import server/config
 import server/listener
 import server/rules
+import ./commands
 import ./protocol { Request }
 import ./queries
 import ./refusal { Refusal }
-import ./state { database, State }
+import ./state { database, Signature }
 
 const max_line_size = 1_024
 
@@ -27,7 +28,7 @@ pub fn handle_connection(edit connection: listener.Connection, controllers: conf
   connection.send("OK {controller}\n")
   loop {
     line = next_line(edit connection)
-    reply = respond(protocol.parse(line)) catch e {
+    reply = respond(protocol.parse(line), controller) catch e {
       match e {
         // The client may be speaking another protocol, so its later lines mustn't run as commands.
         Refusal(refused) if refused.code is :unknown =>
@@ -65,20 +66,13 @@ pub fn send_goodbye(socket: net.Conn, reason: listener.EndReason) {
   }
 }
 
-fn respond(request: Request) -> Text {
+fn respond(request: Request, controller: Str) -> Text {
   match request {
     :query(query) => queries.answer(database.state(), query)
-    :add_pile(name, length) => save((state, _) => {
-      state.yard.add_pile(name, length)
-      "OK"
+    :command(command) => database.change(rules.no_caller(), (state, tx) => {
+      commands.run(edit state, command, Signature { controller, at: tx.now })
     })
   }
-}
-
-// Runs `apply` on a draft of the State, with the time, and returns its reply once the edits are on
-// disk. If it's refused, they're discarded.
-fn save(apply: pure fn(edit State, Moment) -> Text fails Refusal uses nothing) -> Text {
-  database.change(rules.no_caller(), (state, tx) => apply(edit state, tx.now))
 }
 
 fn report_unsaved(failure: error.Error) -> Text {

@@ -1,0 +1,64 @@
+import ./site
+
+test "deposits are spread evenly, and lie in layers" {
+  var mine = site.after([
+    "PILE north 4",
+    "DEPOSIT 7 north 1 3 100 fe=60 sio2=6 al2o3=3 p=0.1",
+    "DEPOSIT 8 north 3 3 100 fe=64 sio2=2 al2o3=1 p=0.06",
+  ])
+  expect mine.send("STATIONS north") == """
+    LIST 4
+    1 layers=1 tonnes=33.333 fe=60.0000 sio2=6.0000 al2o3=3.0000 p=0.1000
+    2 layers=1 tonnes=33.333 fe=60.0000 sio2=6.0000 al2o3=3.0000 p=0.1000
+    3 layers=2 tonnes=133.334 fe=63.0000 sio2=3.0000 al2o3=1.5000 p=0.0700
+    4 layers=0 tonnes=0.000
+    """
+  expect mine.send("LAYERS north 3") == """
+    LIST 2
+    lot=8 tonnes=100.000 fe=64.0000 sio2=2.0000 al2o3=1.0000 p=0.0600
+    lot=7 tonnes=33.334 fe=60.0000 sio2=6.0000 al2o3=3.0000 p=0.1000
+    """
+  expect mine.send("LOT 7")
+    == "OK pile=north first=1 last=3 tonnes=100.000 fe=60.0000 sio2=6.0000 al2o3=3.0000 p=0.1000 "
+      + "by=ann at=1970-01-01T00:00:00.000Z"
+}
+
+test "a refused deposit is told why, and leaves no ore" {
+  grade = "fe=60 sio2=4 al2o3=2 p=0.1"
+  var mine = site.after(["PILE north 4", "DEPOSIT 1 north 1 1 5 {grade}"])
+  before = mine.send("STATIONS north")
+  for (line, code) in [
+    ("DEPOSIT 1 north 2 2 5 {grade}", "exists"),
+    ("DEPOSIT 2 south 1 1 5 {grade}", "missing"),
+    ("DEPOSIT 2 north 3 5 5 {grade}", "missing"),
+    ("DEPOSIT 2 north 3 2 5 {grade}", "bad"),
+    ("DEPOSIT 2 north 0 2 5 {grade}", "bad"),
+    ("DEPOSIT -2 north 1 1 5 {grade}", "bad"),
+    ("DEPOSIT 2 North 1 1 5 {grade}", "bad"),
+    ("DEPOSIT 2 north 1 1 0 {grade}", "bad"),
+    ("DEPOSIT 2 north 1 1 1.0001 {grade}", "bad"),
+    ("DEPOSIT 2 north 1 1 10000000.001 {grade}", "bad"),
+    ("DEPOSIT 2 north 1 4 0.003 {grade}", "bad"),
+    ("DEPOSIT 2 north 1 1 5 fe=60 sio2=4 al2o3=2", "bad"),
+    ("DEPOSIT 2 north 1 1 5 fe=60 al2o3=2 sio2=4 p=0.1", "bad"),
+    ("DEPOSIT 2 north 1 1 5 fe=-1 sio2=4 al2o3=2 p=0.1", "bad"),
+    ("DEPOSIT 2 north 1 1 5 fe=60 sio2=38 al2o3=2 p=0.001", "bad"),
+  ] {
+    expect mine.send(line).starts_with("ERR {code} ")
+  }
+
+  expect mine.send("STATIONS north") == before
+  expect mine.send("LOT 2") == "ERR missing there is no lot 2"
+}
+
+test "the yard and each station have a size limit" {
+  var mine = site.after([])
+  for n in 1..=100 { mine.accepts(["PILE p{n} 1"]) }
+  expect mine.send("PILE extra 1") == "ERR full the yard has 100 piles"
+
+  deposit = "p1 1 1 10000000 fe=100 sio2=0 al2o3=0 p=0"
+  for lot in 1..=250 { mine.accepts(["DEPOSIT {lot} {deposit}"]) }
+  expect mine.send("DEPOSIT 251 {deposit}") == "ERR full a station holds at most 250 layers"
+  expect mine.send("STATIONS p1")
+    == "LIST 1\n1 layers=250 tonnes=2500000000.000 fe=100.0000 sio2=0.0000 al2o3=0.0000 p=0.0000"
+}

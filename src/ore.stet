@@ -1,0 +1,72 @@
+// Ore, its grade, and the arithmetic of blending it. Nothing here rounds, except to show a grade.
+import ./units { Amount, LotId, Percent, Tonnes }
+
+// What an assay measures: iron, and the impurities silica, alumina and phosphorus.
+pub type Analyte = fe | sio2 | al2o3 | p
+
+pub data Grade { fe: Percent, sio2: Percent, al2o3: Percent, p: Percent }
+
+pub fn Grade.percent(self, analyte: Analyte) -> Percent {
+  match analyte {
+    :fe => @fe
+    :sio2 => @sio2
+    :al2o3 => @al2o3
+    :p => @p
+  }
+}
+
+// Some of one lot's ore, either lying at a station or taken from there by a cut.
+pub data Cell { lot: LotId, tonnes: Amount, grade: Grade }
+
+pub fn weigh(cells: [Cell]) -> Tonnes { Tonnes.units(cells.sum(cell => cell.tonnes.units)) }
+
+// A mixture of ore. Each analyte's content is the sum of kilograms times thousandths of a percent.
+pub data Blend { tonnes: Tonnes = 0, fe: Int = 0, sio2: Int = 0, al2o3: Int = 0, p: Int = 0 }
+
+pub fn Blend.content(self, analyte: Analyte) -> Int {
+  match analyte {
+    :fe => @fe
+    :sio2 => @sio2
+    :al2o3 => @al2o3
+    :p => @p
+  }
+}
+
+pub fn Blend.plus(self, cells: [Cell]) -> Blend {
+  // Each cell counts in proportion to its weight.
+  claim result.tonnes.units == @tonnes.units + cells.sum(cell => cell.tonnes.units)
+  claim every analyte: Analyte {
+    result.content(analyte)
+      == @content(analyte)
+        + cells.sum(cell => cell.tonnes.units * cell.grade.percent(analyte).units)
+  }
+
+  Blend {
+    tonnes: @tonnes + weigh(cells),
+    fe: @fe + content_of(cells, :fe),
+    sio2: @sio2 + content_of(cells, :sio2),
+    al2o3: @al2o3 + content_of(cells, :al2o3),
+    p: @p + content_of(cells, :p),
+  }
+}
+
+fn content_of(cells: [Cell], analyte: Analyte) -> Int {
+  cells.sum(cell => cell.tonnes.units * cell.grade.percent(analyte).units)
+}
+
+pub fn mix(cells: [Cell]) -> Blend { Blend {}.plus(cells) }
+
+type ShownPercent = Decimal(4)
+
+// An empty blend has no grade, so it shows only its tonnes.
+pub fn Blend.describe(self) -> Text {
+  var text = "tonnes={@tonnes}"
+  if @tonnes <= 0 { return text }
+  for analyte in Analyte.all {
+    percent = ShownPercent.from_ratio(@content(analyte), @tonnes.units * 1_000, :half_even)
+      else panic("a grade is at most 100 percent")
+    text.add(" {analyte.name}={percent}")
+  }
+
+  text
+}
