@@ -6,6 +6,8 @@ pub type Code =
   | bad      // An argument is missing, malformed or out of range.
   | missing  // Nothing has that name or number.
   | exists   // Something already has that name or number.
+  | buried   // The cut's method can't reach that ore yet.
+  | short    // The station holds less than the cut asks for.
   | full     // One of the server's size limits has been reached.
 
 pub data Refusal { code: Code, explanation: Text }

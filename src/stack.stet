@@ -1,10 +1,14 @@
-// The layers of ore at one station of a pile.
+// The layers of ore at one station of a pile, and what each digging method takes from them.
 import server/store
-import ./ore { Cell }
+import ./ore { Cell, Grade }
 import ./refusal { Refusal }
-import ./units { Tonnes }
+import ./units { Amount, LotId, Tonnes }
 
 pub const max_layers = 250
+
+pub type Method =
+  | top   // Scrapes down from the surface, and finishes each layer before it starts the next.
+  | face  // Slices the full height, so each layer gives the same fraction of its ore.
 
 pub type Stack {
   pub readonly layers: List<Cell> = [],  // from the ground up
@@ -35,4 +39,89 @@ pub fn Stack.add_layer(edit self, cell: Cell) {
 
   @layers.push(cell)
   @deposited += cell.tonnes
+}
+
+// The kilograms of one lot and grade among some cells.
+pub spec fn held(cells: [Cell], lot: LotId, grade: Grade) -> Int {
+  cells.sum(cell => if cell.lot == lot and cell.grade == grade { cell.tonnes.units } else { 0 })
+}
+
+// Whether all that's under the surface of `left` still lies as it did in `was`.
+pub spec fn is_dug_from_top(was: [Cell], left: [Cell]) -> Bool {
+  left.size <= was.size and every i in 0..left.size {
+    left[i].lot == was[i].lot and (i == left.size - 1 or left[i] == was[i])
+  }
+}
+
+// Removes ore and returns it, from the ground up.
+pub fn Stack.dig(edit self, method: Method, tonnes: Amount) -> List<Cell> {
+  claim succeeds == (tonnes <= old @remaining())
+  claim if succeeds { result.sum(cell => cell.tonnes.units) == tonnes.units }
+  claim if succeeds {
+    @reclaimed == old @reclaimed + tonnes and @deposited == old @deposited
+  }
+
+  // Whatever a cut gets of a lot is gone from the station, so no later cut can get it again.
+  claim if succeeds {
+    every lot: LotId, grade: Grade {
+      held(result, lot, grade) + held(@layers, lot, grade) == held(old @layers, lot, grade)
+    }
+  }
+
+  claim if succeeds and method is :top { is_dug_from_top(old @layers, @layers) }
+
+  if tonnes > @remaining() {
+    fail Refusal(:short, "the station holds only {@remaining()} tonnes")
+  }
+
+  total = @remaining().units
+  var taken = List<Cell>(), left = List<Cell>(), below = 0
+  for at, cell in @layers {
+    invariant below == @layers[..at].sum(each => each.tonnes.units)
+    invariant taken.sum(each => each.tonnes.units)
+      == taken_from_lowest(below, method, tonnes.units, total)
+    invariant left.sum(each => each.tonnes.units) + taken.sum(each => each.tonnes.units) == below
+    invariant every lot: LotId, grade: Grade {
+      held(taken, lot, grade) + held(left, lot, grade) == held(@layers[..at], lot, grade)
+    }
+
+    invariant if method is :top { is_dug_from_top(@layers, left) }
+    invariant if method is :top and below <= total - tonnes.units { left == @layers[..at] }
+
+    share = Tonnes.units(layer_share(below, cell.tonnes.units, method, tonnes.units, total))
+    if share > 0 { taken.push(Cell { ..cell, tonnes: share }) }
+    if share < cell.tonnes { left.push(Cell { ..cell, tonnes: cell.tonnes - share }) }
+    below += cell.tonnes.units
+  }
+
+  @layers = left
+  @reclaimed += tonnes
+  taken
+}
+
+// What one layer gives to a cut of `wanted` from a station that holds `total`. The layer weighs
+// `weight`, and has `below` under it. All are in kilograms.
+fn layer_share(below: Int, weight: Int, method: Method, wanted: Int, total: Int) -> Int {
+  require 0 <= below, 0 < weight, below + weight <= total, 0 < wanted <= total
+  claim 0 <= result <= weight
+
+  // A top cut takes nothing from a layer unless it has room for all the ore above that layer too.
+  claim if method is :top and result > 0 { result + (total - below - weight) <= wanted }
+
+  // A face cut can't favor a layer by as much as a kilogram.
+  claim if method is :face { -total < result * total - weight * wanted < total }
+
+  taken_from_lowest(below + weight, method, wanted, total)
+    - taken_from_lowest(below, method, wanted, total)
+}
+
+// How much of a cut comes from the lowest `depth` kilograms. Each layer's share is a difference of
+// two of these, so the shares add up exactly, however they're rounded.
+fn taken_from_lowest(depth: Int, method: Method, wanted: Int, total: Int) -> Int {
+  require 0 <= depth <= total, 0 < wanted <= total
+
+  match method {
+    :top => max(depth - (total - wanted), 0)
+    :face => depth.mul_div(wanted, total, :floor) else never
+  }
 }

@@ -2,7 +2,7 @@
 import server/store
 import ./ore { Cell, Grade }
 import ./refusal { Refusal }
-import ./stack { Stack }
+import ./stack { Method, Stack }
 import ./units { Amount, LotId, Name, Station, Tonnes }
 
 pub const max_piles = 100
@@ -18,6 +18,8 @@ pub data Deposit {
   tonnes: Amount,
   grade: Grade,
 }
+
+pub data Cut { method: Method, pile: Name, station: Station, tonnes: Amount }
 
 pub type Yard {
   pub readonly piles: store.Table<Name, Pile> = store.Table(),
@@ -62,4 +64,55 @@ pub fn Yard.deposit(edit self, deposit: Deposit) {
     @stacks.put((pile, station), stack)
     kilograms_left -= share.units
   }
+}
+
+// ## Cuts
+
+pub spec fn Yard.holds_ore_at(self, pile: Name, station: Int) -> Bool {
+  @stacks.row((pile, station)) is some(stack) and stack.layers.size > 0
+}
+
+// Whether a machine can drive up to the station from one end of the pile without meeting ore.
+pub spec fn Yard.is_open_from_an_end(self, pile: Name, station: Int) -> Bool {
+  (every other in 1..station { not @holds_ore_at(pile, other) })
+    or every other in station + 1..units.max_stations + 1 { not @holds_ore_at(pile, other) }
+}
+
+pub fn Yard.can_reach(self, method: Method, pile: Name, station: Station) -> Bool {
+  claim result == (method is :top or @is_open_from_an_end(pile, station))
+
+  match method {
+    :top => true
+    :face => @is_clear(pile, 1, station) or @is_clear(pile, station + 1, units.max_stations + 1)
+  }
+}
+
+// Whether there's no ore at the stations from `from` up to, but not including, `to`.
+fn Yard.is_clear(self, pile: Name, from: Int, to: Int) -> Bool {
+  claim result == every station in from..to { not @holds_ore_at(pile, station) }
+
+  for station in from..to {
+    if @stacks.read((pile, station), stack => not stack.layers.is_empty()) == true { return false }
+  }
+
+  true
+}
+
+// Makes a cut, and returns its ore. A cut that's refused changes nothing.
+pub fn Yard.dig(edit self, cut: Cut) -> List<Cell> {
+  claim if succeeds and cut.method is :face {
+    (old self).is_open_from_an_end(cut.pile, cut.station)
+  }
+
+  claim if succeeds { result.sum(cell => cell.tonnes.units) == cut.tonnes.units }
+  claim if fails { identical(self, old self) }
+
+  var stack = @stack(cut.pile, cut.station)
+  if not @can_reach(cut.method, cut.pile, cut.station) {
+    fail Refusal(:buried, "there is ore on both sides of station {cut.station}")
+  }
+
+  taken = stack.dig(cut.method, cut.tonnes)
+  @stacks.put((cut.pile, cut.station), stack)
+  taken
 }
