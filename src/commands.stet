@@ -8,6 +8,7 @@ pub fn run(edit state: State, command: Command, signature: Signature) -> Text {
   match command {
     :add_pile(name, length) => state.yard.add_pile(name, length)
     :deposit(deposit) => state.record_deposit(deposit, signature)
+    :order(shipment, target) => state.record_order(shipment, target)
   }
 
   "OK"

@@ -62,3 +62,39 @@ test "the yard and each station have a size limit" {
   expect mine.send("STATIONS p1")
     == "LIST 1\n1 layers=250 tonnes=2500000000.000 fe=100.0000 sio2=0.0000 al2o3=0.0000 p=0.0000"
 }
+
+test "an order keeps its limits" {
+  var mine = site.after(["ORDER cape tonnes=90/100/110.5 p=0/0/0.1 fe=61/62/64"])
+  expect mine.send("ORDER cape tonnes=1/1/1 fe=1/2/3")
+    == "ERR exists there is already a shipment cape"
+  expect mine.send("SHIPMENT cape")
+    == "LIST 1\ntarget tonnes=90.000/100.000/110.500 p=0.000/0.000/0.100 fe=61.000/62.000/64.000"
+}
+
+test "an order with unusable limits is refused" {
+  var mine = site.after([])
+  limits = each(
+    "tonnes=1/2/3",
+    "tonnes=2/1/3 fe=1/2/3",
+    "tonnes=0/1/3 fe=1/2/3",
+    "tonnes=1/2 fe=1/2/3",
+    "fe=1/2/3 tonnes=1/2/3",
+    "tonnes=1/2/3 fe",
+    "tonnes=1/2/3 fe=2/2/3",
+    "tonnes=1/2/3 fe=1/3/3",
+    "tonnes=1/2/3 fe=1/2/3/4",
+    "tonnes=1/2/3 fe=1/2/101",
+    "tonnes=1/2/3 gold=1/2/3",
+    "tonnes=1/2/3 fe=1/2/3 fe=1/2/4",
+  )
+  expect mine.send("ORDER cape {limits}").starts_with("ERR bad ")
+  expect mine.send("SHIPMENT cape") == "ERR missing there is no shipment cape"
+}
+
+test "shipments are listed a hundred at a time" {
+  var mine = site.after([])
+  for n in 100..=200 { mine.accepts(["ORDER s{n} tonnes=1/2/3 fe=1/2/3"]) }
+  first_page = mine.send("SHIPMENTS")
+  expect first_page.starts_with("LIST 100\ns100 open\n") and first_page.ends_with("\ns199 open")
+  expect mine.send("SHIPMENTS s199") == "LIST 1\ns200 open"
+}

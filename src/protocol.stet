@@ -1,20 +1,31 @@
 // Parses a line into a request. README.md lists the commands.
 import ./ore { Analyte, Grade }
 import ./refusal { Refusal }
+import ./target { GradeLimits, Target, TonnageLimits }
 import ./units { Amount, LotId, Name, Percent, Station, Thousandths, Tonnes }
 import ./yard { Deposit }
 
 pub type Request = command(Command) | query(Query)
 
 // A request that changes the records.
-pub type Command = add_pile(name: Name, length: Station) | deposit(Deposit)
+pub type Command =
+  | add_pile(name: Name, length: Station)
+  | deposit(Deposit)
+  | order(shipment: Name, target: Target)
 
 // A request that changes nothing.
-pub type Query = piles | stations(pile: Name) | layers(pile: Name, station: Station) | lot(LotId)
+pub type Query =
+  | piles
+  | stations(pile: Name)
+  | layers(pile: Name, station: Station)
+  | lot(LotId)
+  | shipments(after: Name?)
+  | shipment(Name)
 
 pub fn parse(line: [u8]) -> Request {
   text = line.utf8() else fail Refusal(:unknown, "that isn't UTF-8 text")
-  match text.words().list()[..] {
+  words = text.words().list()
+  match words[..] {
     ["PILE", name, length] => :command(:add_pile(parse_name(name), parse_station(length)))
     ["DEPOSIT", lot, pile, first, last, tonnes, fe, sio2, al2o3, p] => :command(:deposit(Deposit {
       lot: parse_lot(lot),
@@ -24,23 +35,31 @@ pub fn parse(line: [u8]) -> Request {
       tonnes: parse_amount(tonnes),
       grade: parse_grade(fe, sio2, al2o3, p),
     }))
+    ["ORDER", shipment, tonnes, _, ..] =>
+      :command(:order(parse_name(shipment), parse_target(tonnes, words[3..])))
     ["PILES"] => :query(:piles)
     ["STATIONS", pile] => :query(:stations(parse_name(pile)))
     ["LAYERS", pile, station] => :query(:layers(parse_name(pile), parse_station(station)))
     ["LOT", lot] => :query(:lot(parse_lot(lot)))
+    ["SHIPMENTS"] => :query(:shipments(none))
+    ["SHIPMENTS", after] => :query(:shipments(parse_name(after)))
+    ["SHIPMENT", name] => :query(:shipment(parse_name(name)))
     [command, ..] if usage(command) is some(form) => fail Refusal(:bad, "usage: {form}")
     else => fail Refusal(:unknown, "that isn't a command")
   }
 }
 
 table usage(command: Str) -> Str? {
-  "PILE"     => "PILE name stations"
-  "DEPOSIT"  => "DEPOSIT lot pile first last tonnes fe=% sio2=% al2o3=% p=%"
-  "PILES"    => "PILES"
-  "STATIONS" => "STATIONS pile"
-  "LAYERS"   => "LAYERS pile station"
-  "LOT"      => "LOT lot"
-  else       => none
+  "PILE"      => "PILE name stations"
+  "DEPOSIT"   => "DEPOSIT lot pile first last tonnes fe=% sio2=% al2o3=% p=%"
+  "ORDER"     => "ORDER shipment tonnes=low/aim/high analyte=low/aim/high..."
+  "PILES"     => "PILES"
+  "STATIONS"  => "STATIONS pile"
+  "LAYERS"    => "LAYERS pile station"
+  "LOT"       => "LOT lot"
+  "SHIPMENTS" => "SHIPMENTS [after]"
+  "SHIPMENT"  => "SHIPMENT shipment"
+  else        => none
 }
 
 fn parse_name(word: Str) -> Name {
@@ -85,6 +104,38 @@ fn parse_grade(fe: Str, sio2: Str, al2o3: Str, p: Str) -> Grade {
   }
 
   grade
+}
+
+fn parse_target(tonnes: Str, grade_words: [Str]) -> Target {
+  tonnage = parse_tonnage_limits(tonnes)
+  var grades = List<GradeLimits>()
+  for word in grade_words {
+    limits = parse_grade_limits(word)
+    if grades.any(earlier => earlier.analyte == limits.analyte) {
+      fail Refusal(:bad, "{limits.analyte.name} is given twice")
+    }
+
+    grades.push(limits)
+  }
+
+  Target { tonnes: tonnage, grades }
+}
+
+fn parse_tonnage_limits(word: Str) -> TonnageLimits {
+  [low, aim, high] = value_of("tonnes", word).split('/').map(part => parse_amount(part))[..]
+    else fail Refusal(:bad, "limits are written low/aim/high")
+  if not low <= aim <= high { fail Refusal(:bad, "tonnes need low <= aim <= high") }
+  TonnageLimits { low, aim, high }
+}
+
+fn parse_grade_limits(word: Str) -> GradeLimits {
+  (label, _) = word.cut('=')
+  analyte =
+    Analyte.from_name(label) else fail Refusal(:bad, "the analytes are fe, sio2, al2o3 and p")
+  [low, aim, high] = value_of(label, word).split('/').map(part => parse_percent(part))[..]
+    else fail Refusal(:bad, "limits are written low/aim/high")
+  if not target.leaves_room(low, aim, high) { fail Refusal(:bad, "{label} needs low < aim < high") }
+  GradeLimits { analyte, low, aim, high }
 }
 
 // Returns what follows "label=" in a word.

@@ -2,9 +2,12 @@
 import ./ore
 import ./protocol { Query }
 import ./refusal { Refusal }
+import ./shipment { Shipment }
 import ./state { Signature, State }
 import ./units { LotId, Name, Station, Tonnes }
 import ./yard { Yard }
+
+const shipments_per_page = 100
 
 // Returns the reply.
 pub fn answer(state: State, query: Query) -> Text {
@@ -13,6 +16,8 @@ pub fn answer(state: State, query: Query) -> Text {
     :stations(pile) => listing(list_stations(state.yard, pile))
     :layers(pile, station) => listing(list_cells(state.yard.stack(pile, station).layers))
     :lot(id) => "OK {describe_lot(state, id)}"
+    :shipments(after) => listing(list_shipments(state, after))
+    :shipment(name) => listing(list_record(state.shipment(name)))
   }
 }
 
@@ -57,6 +62,15 @@ fn describe_lot(state: State, id: LotId) -> Text {
   "pile={deposit.pile} first={deposit.first} last={deposit.last} {blend.describe()} "
     + describe_signature(lot.signature)
 }
+
+fn list_shipments(state: State, after: Name?) -> List<Text> {
+  state.shipments.all()
+    .after(after else "")
+    .limit(shipments_per_page)
+    .map(row => "{row.key()} open")
+}
+
+fn list_record(shipment: Shipment) -> List<Text> { ["target {shipment.target.describe()}"] }
 
 fn describe_signature(signature: Signature) -> Text {
   "by={signature.controller} at={signature.at}"

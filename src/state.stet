@@ -2,7 +2,9 @@
 import server/saved_state
 import server/store
 import ./refusal { Refusal }
-import ./units { LotId }
+import ./shipment { Shipment }
+import ./target { Target }
+import ./units { LotId, Name }
 import ./yard { Deposit, Yard }
 
 // Who did something, and when.
@@ -13,6 +15,7 @@ pub data Lot { deposit: Deposit, signature: Signature }
 pub type State {
   pub yard: Yard = Yard.new(),
   pub readonly lots: store.Table<LotId, Lot> = store.Table(),
+  pub readonly shipments: store.Table<Name, Shipment> = store.Table(),
 }
 
 pub State is store.Tables
@@ -40,4 +43,13 @@ pub fn State.record_deposit(edit self, deposit: Deposit, signature: Signature) {
 
   @yard.deposit(deposit)
   @lots.insert(deposit.lot, Lot { deposit, signature })
+}
+
+pub fn State.shipment(self, name: Name) -> Shipment {
+  @shipments.get(name) else fail Refusal(:missing, "there is no shipment {name}")
+}
+
+pub fn State.record_order(edit self, name: Name, target: Target) {
+  if @shipments.has(name) { fail Refusal(:exists, "there is already a shipment {name}") }
+  @shipments.insert(name, Shipment(target))
 }

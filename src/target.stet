@@ -1,0 +1,64 @@
+// What a customer ordered, and how a blend measures up to it.
+import ./ore { Analyte, Blend }
+import ./units { Amount, Percent }
+
+pub data TonnageLimits { low: Amount, aim: Amount, high: Amount } where low <= aim <= high
+
+pub data GradeLimits { analyte: Analyte, low: Percent, aim: Percent, high: Percent }
+  where leaves_room(low, aim, high)
+
+// A miss is measured against the room on its side of the aim. No grade is under an aim of zero.
+pub fn leaves_room(low: Percent, aim: Percent, high: Percent) -> Bool {
+  (low < aim or (low == 0 and aim == 0)) and aim < high
+}
+
+// An analyte that isn't in `grades` has no limits.
+pub data Target { tonnes: TonnageLimits, grades: List<GradeLimits> }
+
+pub type Side = low | high
+pub type Breach = tonnes(Side) | grade(Analyte, Side)
+
+pub spec fn GradeLimits.allow(self, blend: Blend) -> Bool {
+  @low.units * blend.tonnes.units <= blend.content(@analyte) <= @high.units * blend.tonnes.units
+}
+
+pub spec fn Target.is_met_by(self, blend: Blend) -> Bool {
+  @tonnes.low <= blend.tonnes <= @tonnes.high and every limits in @grades { limits.allow(blend) }
+}
+
+// Returns the limits that a blend is outside. A blend that's exactly on a limit is inside it.
+pub fn Target.breaches(self, blend: Blend) -> List<Breach> {
+  claim result.is_empty() == @is_met_by(blend)
+
+  var found = List<Breach>()
+  if blend.tonnes < @tonnes.low { found.push(:tonnes(:low)) }
+  if blend.tonnes > @tonnes.high { found.push(:tonnes(:high)) }
+  for limits in @grades {
+    content = blend.content(limits.analyte)
+    if content < limits.low.units * blend.tonnes.units { found.push(:grade(limits.analyte, :low)) }
+    if content > limits.high.units * blend.tonnes.units {
+      found.push(:grade(limits.analyte, :high))
+    }
+  }
+
+  found
+}
+
+pub fn describe_breaches(breaches: [Breach]) -> Text {
+  if breaches.is_empty() { return "none" }
+  names = breaches.map(breach => match breach {
+    :tonnes(side) => "tonnes-{side.name}"
+    :grade(analyte, side) => "{analyte.name}-{side.name}"
+  })
+
+  names.join(",")
+}
+
+pub fn Target.describe(self) -> Text {
+  var text = "tonnes={@tonnes.low}/{@tonnes.aim}/{@tonnes.high}"
+  for limits in @grades {
+    text.add(" {limits.analyte.name}={limits.low}/{limits.aim}/{limits.high}")
+  }
+
+  text
+}
