@@ -1,7 +1,14 @@
 // The commands that write. Each one edits a draft of the State, which is discarded if the command
 // is refused, so none of them has to undo its earlier edits.
-import ./protocol { Command }
 import ./state { Signature, State }
+import ./target { Target }
+import ./units { Name, Station }
+import ./yard { Deposit }
+
+pub type Command =
+  | add_pile(name: Name, length: Station)
+  | deposit(Deposit)
+  | order(shipment: Name, target: Target)
 
 // Returns the reply.
 pub fn run(edit state: State, command: Command, signature: Signature) -> Text {

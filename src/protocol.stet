@@ -1,26 +1,22 @@
 // Parses a line into a request. README.md lists the commands.
+import ./commands { Command }
 import ./ore { Analyte, Grade }
+import ./queries { Query, Survey }
 import ./refusal { Refusal }
+import ./stack { Method }
 import ./target { GradeLimits, Target, TonnageLimits }
 import ./units { Amount, LotId, Name, Percent, Station, Thousandths, Tonnes }
-import ./yard { Deposit }
+import ./yard { Cut, Deposit }
 
-pub type Request = command(Command) | query(Query)
+pub type Request =
+  | command(Command)
+  | query(Query)
+  | survey(Survey)
+  | begin(shipment: Name)
+  | in_trial(TrialRequest)
+  | abort
 
-// A request that changes the records.
-pub type Command =
-  | add_pile(name: Name, length: Station)
-  | deposit(Deposit)
-  | order(shipment: Name, target: Target)
-
-// A request that changes nothing.
-pub type Query =
-  | piles
-  | stations(pile: Name)
-  | layers(pile: Name, station: Station)
-  | lot(LotId)
-  | shipments(after: Name?)
-  | shipment(Name)
+pub type TrialRequest = cut(Cut) | blend | list_cuts
 
 pub fn parse(line: [u8]) -> Request {
   text = line.utf8() else fail Refusal(:unknown, "that isn't UTF-8 text")
@@ -38,12 +34,22 @@ pub fn parse(line: [u8]) -> Request {
     ["ORDER", shipment, tonnes, _, ..] =>
       :command(:order(parse_name(shipment), parse_target(tonnes, words[3..])))
     ["PILES"] => :query(:piles)
-    ["STATIONS", pile] => :query(:stations(parse_name(pile)))
-    ["LAYERS", pile, station] => :query(:layers(parse_name(pile), parse_station(station)))
+    ["STATIONS", pile] => :survey(:stations(parse_name(pile)))
+    ["LAYERS", pile, station] => :survey(:layers(parse_name(pile), parse_station(station)))
     ["LOT", lot] => :query(:lot(parse_lot(lot)))
     ["SHIPMENTS"] => :query(:shipments(none))
     ["SHIPMENTS", after] => :query(:shipments(parse_name(after)))
     ["SHIPMENT", name] => :query(:shipment(parse_name(name)))
+    ["BEGIN", shipment] => :begin(parse_name(shipment))
+    ["CUT", method, pile, station, tonnes] => :in_trial(:cut(Cut {
+      method: Method.from_name(method) else fail Refusal(:bad, "a method is top or face"),
+      pile: parse_name(pile),
+      station: parse_station(station),
+      tonnes: parse_amount(tonnes),
+    }))
+    ["BLEND"] => :in_trial(:blend)
+    ["TRIAL"] => :in_trial(:list_cuts)
+    ["ABORT"] => :abort
     [command, ..] if usage(command) is some(form) => fail Refusal(:bad, "usage: {form}")
     else => fail Refusal(:unknown, "that isn't a command")
   }
@@ -59,6 +65,11 @@ table usage(command: Str) -> Str? {
   "LOT"       => "LOT lot"
   "SHIPMENTS" => "SHIPMENTS [after]"
   "SHIPMENT"  => "SHIPMENT shipment"
+  "BEGIN"     => "BEGIN shipment"
+  "CUT"       => "CUT top|face pile station tonnes"
+  "BLEND"     => "BLEND"
+  "TRIAL"     => "TRIAL"
+  "ABORT"     => "ABORT"
   else        => none
 }
 

@@ -1,27 +1,37 @@
 // The commands that only read the records.
 import ./ore
-import ./protocol { Query }
 import ./refusal { Refusal }
 import ./shipment { Shipment }
 import ./state { Signature, State }
+import ./trial { Step }
 import ./units { LotId, Name, Station, Tonnes }
 import ./yard { Yard }
 
 const shipments_per_page = 100
 
+pub type Query = piles | lot(LotId) | shipments(after: Name?) | shipment(Name)
+
+// A look at a pile, which a trial sees with its own cuts made.
+pub type Survey = stations(pile: Name) | layers(pile: Name, station: Station)
+
 // Returns the reply.
 pub fn answer(state: State, query: Query) -> Text {
   match query {
     :piles => listing(state.yard.piles.all().keys().map(pile => describe_pile(state.yard, pile)))
-    :stations(pile) => listing(list_stations(state.yard, pile))
-    :layers(pile, station) => listing(list_cells(state.yard.stack(pile, station).layers))
     :lot(id) => "OK {describe_lot(state, id)}"
     :shipments(after) => listing(list_shipments(state, after))
     :shipment(name) => listing(list_record(state.shipment(name)))
   }
 }
 
-fn listing(lines: [Text]) -> Text {
+pub fn survey(yard: Yard, request: Survey) -> Text {
+  match request {
+    :stations(pile) => listing(list_stations(yard, pile))
+    :layers(pile, station) => listing(list_cells(yard.stack(pile, station).layers))
+  }
+}
+
+pub fn listing(lines: [Text]) -> Text {
   var reply = "LIST {lines.size}"
   for line in lines { reply.add("\n{line}") }
   reply
@@ -53,6 +63,18 @@ fn list_stations(yard: Yard, pile: Name) -> List<Text> {
 // The highest cell comes first.
 fn list_cells(cells: [ore.Cell]) -> List<Text> {
   cells.reversed().map(cell => "lot={cell.lot} {ore.mix([cell]).describe()}")
+}
+
+pub fn list_steps(steps: [Step]) -> List<Text> {
+  var lines = List<Text>()
+  for at, step in steps {
+    cut = step.cut
+    lines.push(
+      "{at + 1} {cut.method.name} {cut.pile} {cut.station} {ore.mix(step.cells).describe()}"
+    )
+  }
+
+  lines
 }
 
 fn describe_lot(state: State, id: LotId) -> Text {

@@ -8,6 +8,8 @@ pub type Code =
   | exists   // Something already has that name or number.
   | buried   // The cut's method can't reach that ore yet.
   | short    // The station holds less than the cut asks for.
+  | trial    // The command needs a trial and there's none, or the other way round.
+  | stale    // The yard has changed under the trial's cuts.
   | full     // One of the server's size limits has been reached.
 
 pub data Refusal { code: Code, explanation: Text }

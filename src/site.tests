@@ -1,11 +1,14 @@
 // A site that handles requests as talk.stet does, but with no network and no disk.
 import server/saved_state
-import ./commands
+import ./commands { Command }
 import ./protocol
-import ./queries
+import ./session { Session }
 import ./state { Signature, State }
 
-pub type Site { pub state: State = State.new() }
+pub const lean = "fe=60 sio2=6 al2o3=3 p=0.1"
+pub const rich = "fe=64 sio2=2 al2o3=1 p=0.06"
+
+pub type Site { pub state: State = State.new(), sessions: Map<Text, Session> = Map() }
 
 pub fn after(lines: [Str]) -> Site {
   var site = Site {}
@@ -13,26 +16,40 @@ pub fn after(lines: [Str]) -> Site {
   site
 }
 
-pub fn Site.accepts(edit self, lines: [Str]) {
-  for line in lines { expect @send(line).starts_with("OK") }
+// Each of north's three stations has 100 tonnes of rich ore over 100 of lean, and two shipments
+// each want 200 tonnes of an even mix.
+pub fn with_layered_pile() -> Site {
+  after([
+    "PILE north 3",
+    "DEPOSIT 1 north 1 3 300 {lean}",
+    "DEPOSIT 2 north 1 3 300 {rich}",
+    "ORDER cape tonnes=180/200/220 fe=61/62/63",
+    "ORDER dock tonnes=180/200/220 fe=61/62/63",
+  ])
 }
 
-pub fn Site.send(edit self, line: Str) -> Text {
-  @respond(line) catch refused { refused.reply() }
+pub fn Site.accepts(edit self, lines: [Str], controller: Str = "ann") {
+  for line in lines { expect @send(line, controller).starts_with("OK") }
 }
 
-fn Site.respond(edit self, line: Str) -> Text {
-  signature = Signature { controller: "ann", at: Moment.epoch() }
-  match protocol.parse(line) {
-    :query(query) => queries.answer(@state, query)
-    :command(command) => {
-      var draft = copy @state
-      reply = commands.run(edit draft, command, signature)
-      expect keeps_rules(@state, draft)
-      @state = draft
-      reply
-    }
+pub fn Site.send(edit self, line: Str, controller: Str = "ann") -> Text {
+  snapshot = copy @state
+  edit session = @sessions.get_or_insert(controller, Session.new())
+  session.respond(
+    protocol.parse(line),
+    snapshot,
+    command => save(edit @state, command, controller),
+  ) catch refused {
+    refused.reply()
   }
+}
+
+fn save(edit state: State, command: Command, controller: Str) -> Text {
+  var draft = copy state
+  reply = commands.run(edit draft, command, Signature { controller, at: Moment.epoch() })
+  expect keeps_rules(state, draft)
+  state = draft
+  reply
 }
 
 pub fn keeps_rules(before: State, later: State) -> Bool {

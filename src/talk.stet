@@ -5,10 +5,10 @@ import server/auth_throttle
 import server/config
 import server/listener
 import server/rules
-import ./commands
-import ./protocol { Request }
-import ./queries
+import ./commands { Command }
+import ./protocol
 import ./refusal { Refusal }
+import ./session { Session }
 import ./state { database, Signature }
 
 const max_line_size = 1_024
@@ -26,9 +26,10 @@ pub fn handle_connection(edit connection: listener.Connection, controllers: conf
   }
 
   connection.send("OK {controller}\n")
+  var session = Session.new()
   loop {
     line = next_line(edit connection)
-    reply = respond(protocol.parse(line), controller) catch e {
+    reply = respond(edit session, line, controller) catch e {
       match e {
         // The client may be speaking another protocol, so its later lines mustn't run as commands.
         Refusal(refused) if refused.code is :unknown =>
@@ -66,13 +67,14 @@ pub fn send_goodbye(socket: net.Conn, reason: listener.EndReason) {
   }
 }
 
-fn respond(request: Request, controller: Str) -> Text {
-  match request {
-    :query(query) => queries.answer(database.state(), query)
-    :command(command) => database.change(rules.no_caller(), (state, tx) => {
-      commands.run(edit state, command, Signature { controller, at: tx.now })
-    })
-  }
+fn respond(edit session: Session, line: [u8], controller: Str) -> Text {
+  session.respond(protocol.parse(line), database.state(), command => save(command, controller))
+}
+
+fn save(command: Command, controller: Str) -> Text {
+  database.change(rules.no_caller(), (state, tx) => {
+    commands.run(edit state, command, Signature { controller, at: tx.now })
+  })
 }
 
 fn report_unsaved(failure: error.Error) -> Text {

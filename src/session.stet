@@ -1,0 +1,65 @@
+// One controller's session, which may have a trial in progress. Nothing here waits.
+import ./commands { Command }
+import ./protocol { Request, TrialRequest }
+import ./queries
+import ./refusal { Refusal }
+import ./state { State }
+import ./target
+import ./trial { Trial }
+
+pub type Session { trial: Trial? = none }
+
+pub fn Session.new() -> Session { Session {} }
+
+// Returns the reply. `state` is only read, and the records change only through `save`.
+pub fn Session.respond<E>(
+  edit self,
+  request: Request,
+  state: State,
+  save: fn(Command) -> Text fails E | Refusal,
+) -> Text {
+  match request {
+    :command(command) => save(command)
+    :query(query) => queries.answer(state, query)
+    :survey(survey) => match @trial {
+      some(current) => queries.survey(current.preview(state.yard), survey)
+      none => queries.survey(state.yard, survey)
+    }
+    :begin(shipment) => {
+      if @trial is some(current) {
+        fail Refusal(:trial, "a trial for {current.shipment} is in progress")
+      }
+
+      _ = state.shipment(shipment)
+      @trial = Trial(shipment)
+      "OK"
+    }
+    :abort => {
+      _ = @trial.take() else fail no_trial()
+      "OK"
+    }
+    :in_trial(trial_request) => {
+      edit current = @trial else fail no_trial()
+      continue_trial(edit current, trial_request, state)
+    }
+  }
+}
+
+fn no_trial() -> Refusal { Refusal(:trial, "BEGIN a trial first") }
+
+fn continue_trial(edit current: Trial, request: TrialRequest, state: State) -> Text {
+  order = state.shipment(current.shipment).target
+  match request {
+    :cut(cut) => current.try_cut(state.yard, cut)
+    :blend => _ = current.preview(state.yard)  // This fails if the blend is out of date.
+    :list_cuts => return queries.listing(queries.list_steps(current.steps))
+  }
+
+  "OK {describe_progress(current, order)}"
+}
+
+fn describe_progress(current: Trial, order: target.Target) -> Text {
+  blend = trial.blend_of(current.steps)
+  "cuts={current.steps.size} {blend.describe()} "
+    + "breaches={target.describe_breaches(order.breaches(blend))}"
+}

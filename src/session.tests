@@ -1,0 +1,63 @@
+import ./site
+
+test "a trial keeps a running blend, and leaves the piles alone" {
+  var mine = site.with_layered_pile()
+  piles = mine.send("PILES")
+  mine.accepts(["BEGIN cape"])
+  expect mine.send("BLEND") == "OK cuts=0 tonnes=0.000 breaches=tonnes-low"
+  expect mine.send("CUT top north 2 50")
+    == "OK cuts=1 tonnes=50.000 fe=64.0000 sio2=2.0000 al2o3=1.0000 p=0.0600 breaches=tonnes-low,fe-high"
+  expect mine.send("CUT face north 1 150")
+    == "OK cuts=2 tonnes=200.000 fe=62.5000 sio2=3.5000 al2o3=1.7500 p=0.0750 breaches=none"
+  expect mine.send("TRIAL") == """
+    LIST 2
+    1 top north 2 tonnes=50.000 fe=64.0000 sio2=2.0000 al2o3=1.0000 p=0.0600
+    2 face north 1 tonnes=150.000 fe=62.0000 sio2=4.0000 al2o3=2.0000 p=0.0800
+    """
+  expect mine.send("PILES") == piles
+}
+
+test "only the controller who tried a cut sees its hole, until the trial ends" {
+  var mine = site.with_layered_pile()
+  mine.accepts(["BEGIN cape", "CUT top north 2 200"])
+  expect mine.send("LAYERS north 2") == "LIST 0"
+  expect mine.send("LAYERS north 2", "bo").starts_with("LIST 2")
+  mine.accepts(["ABORT"])
+  expect mine.send("LAYERS north 2").starts_with("LIST 2")
+}
+
+test "a trial's earlier cuts decide what its next can reach" {
+  var mine = site.with_layered_pile()
+  mine.accepts(["BEGIN cape"])
+  expect mine.send("CUT face north 2 10") == "ERR buried there is ore on both sides of station 2"
+  mine.accepts(["CUT top north 3 200", "CUT face north 2 10"])
+  expect mine.send("CUT top north 2 191") == "ERR short the station holds only 190.000 tonnes"
+  expect mine.send("CUT side north 2 1") == "ERR bad a method is top or face"
+  expect mine.send("BLEND").starts_with("OK cuts=2 tonnes=210.000 ")
+}
+
+test "a session has one trial at a time" {
+  var mine = site.with_layered_pile()
+  expect mine.send(each("CUT top north 1 1", "BLEND", "TRIAL", "ABORT"))
+    == "ERR trial BEGIN a trial first"
+  expect mine.send("BEGIN ghost") == "ERR missing there is no shipment ghost"
+  mine.accepts(["BEGIN cape"])
+  expect mine.send("BEGIN dock") == "ERR trial a trial for cape is in progress"
+}
+
+test "a deposit makes a trial stale only if it changes what a cut takes" {
+  var mine = site.with_layered_pile()
+  mine.accepts(["BEGIN cape", "CUT top north 1 10", "CUT top north 2 10"])
+  mine.accepts(["DEPOSIT 3 north 3 3 5 {site.lean}"], "bo")
+  mine.accepts(["BLEND"])
+  mine.accepts(["DEPOSIT 4 north 2 2 5 {site.lean}"], "bo")
+  expect mine.send(each("BLEND", "CUT top north 3 1", "STATIONS north"))
+    == "ERR stale cut 2 would now take different ore"
+}
+
+test "a trial has at most a thousand cuts" {
+  var mine = site.with_layered_pile()
+  mine.accepts(["BEGIN cape"])
+  for _ in 0..1_000 { mine.accepts(["CUT top north 1 0.001"]) }
+  expect mine.send("CUT top north 1 0.001") == "ERR full a trial has at most 1000 cuts"
+}
