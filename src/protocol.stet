@@ -16,7 +16,14 @@ pub type Request =
   | in_trial(TrialRequest)
   | abort
 
-pub type TrialRequest = cut(Cut) | blend | list_cuts
+pub type TrialRequest =
+  | cut(Cut)
+  | blend
+  | list_cuts
+  | savepoint(Name)
+  | roll_back(Name)
+  | undo
+  | refresh
 
 pub fn parse(line: [u8]) -> Request {
   text = line.utf8() else fail Refusal(:unknown, "that isn't UTF-8 text")
@@ -49,6 +56,10 @@ pub fn parse(line: [u8]) -> Request {
     }))
     ["BLEND"] => :in_trial(:blend)
     ["TRIAL"] => :in_trial(:list_cuts)
+    ["SAVEPOINT", name] => :in_trial(:savepoint(parse_name(name)))
+    ["ROLLBACK", name] => :in_trial(:roll_back(parse_name(name)))
+    ["UNDO"] => :in_trial(:undo)
+    ["REFRESH"] => :in_trial(:refresh)
     ["ABORT"] => :abort
     [command, ..] if usage(command) is some(form) => fail Refusal(:bad, "usage: {form}")
     else => fail Refusal(:unknown, "that isn't a command")
@@ -69,6 +80,10 @@ table usage(command: Str) -> Str? {
   "CUT"       => "CUT top|face pile station tonnes"
   "BLEND"     => "BLEND"
   "TRIAL"     => "TRIAL"
+  "SAVEPOINT" => "SAVEPOINT name"
+  "ROLLBACK"  => "ROLLBACK name"
+  "UNDO"      => "UNDO"
+  "REFRESH"   => "REFRESH"
   "ABORT"     => "ABORT"
   else        => none
 }

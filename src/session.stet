@@ -52,6 +52,13 @@ fn continue_trial(edit current: Trial, request: TrialRequest, state: State) -> T
   match request {
     :cut(cut) => current.try_cut(state.yard, cut)
     :blend => _ = current.preview(state.yard)  // This fails if the blend is out of date.
+    :savepoint(name) => current.set_savepoint(name)
+    :roll_back(name) => current.roll_back(name)
+    :undo => current.undo()
+    :refresh => {
+      dropped = current.refresh(state.yard)
+      return "OK dropped={dropped} {describe_progress(current, order)}"
+    }
     :list_cuts => return queries.listing(queries.list_steps(current.steps))
   }
 

@@ -61,3 +61,50 @@ test "a trial has at most a thousand cuts" {
   for _ in 0..1_000 { mine.accepts(["CUT top north 1 0.001"]) }
   expect mine.send("CUT top north 1 0.001") == "ERR full a trial has at most 1000 cuts"
 }
+
+test "rolling back restores the blend and the ore, and forgets later savepoints" {
+  var mine = site.with_layered_pile()
+  mine.accepts(["BEGIN cape", "CUT top north 1 50", "SAVEPOINT first"])
+  (blend, stations) = (mine.send("BLEND"), mine.send("STATIONS north"))
+  mine.accepts(["CUT face north 1 150", "SAVEPOINT second", "CUT face north 2 10"])
+  expect mine.send("ROLLBACK first") == blend
+  expect mine.send("STATIONS north") == stations
+  expect mine.send("CUT face north 2 10").starts_with("ERR buried ")
+
+  mine.accepts(["CUT top north 2 1", "CUT top north 3 1"])
+  expect mine.send("ROLLBACK second") == "ERR missing there is no savepoint second"
+  expect mine.send("ROLLBACK first") == blend
+}
+
+test "undo takes back one cut, and the savepoints after it" {
+  var mine = site.with_layered_pile()
+  mine.accepts(["BEGIN cape", "CUT top north 1 50", "SAVEPOINT here"])
+  expect mine.send("UNDO") == "OK cuts=0 tonnes=0.000 breaches=tonnes-low"
+  expect mine.send("UNDO") == "ERR missing there is no cut to undo"
+  expect mine.send("ROLLBACK here") == "ERR missing there is no savepoint here"
+}
+
+test "a savepoint can be moved, even when the trial has as many as it may" {
+  var mine = site.with_layered_pile()
+  mine.accepts(["BEGIN cape"])
+  for n in 0..1_000 { mine.accepts(["SAVEPOINT s{n}"]) }
+  expect mine.send("SAVEPOINT extra") == "ERR full a trial has at most 1000 savepoints"
+  mine.accepts(["CUT top north 1 5", "SAVEPOINT s0", "CUT top north 1 5"])
+  expect mine.send("ROLLBACK s0").starts_with("OK cuts=1 ")
+}
+
+test "refreshing takes the ore that's there now, and drops the cuts that can't be made" {
+  var mine = site.with_layered_pile()
+  mine.accepts(["BEGIN cape", "CUT top north 1 200", "CUT face north 2 10", "CUT top north 3 1"])
+  mine.accepts(["DEPOSIT 3 north 1 1 50 {site.rich}"], "bo")
+  expect mine.send("REFRESH")
+    == "OK dropped=2 cuts=1 tonnes=200.000 fe=63.0000 sio2=3.0000 al2o3=1.5000 p=0.0700 breaches=none"
+  mine.accepts(["BLEND"])
+}
+
+test "a stale trial can also be mended by going back" {
+  var mine = site.with_layered_pile()
+  mine.accepts(["BEGIN cape", "CUT top north 1 10", "SAVEPOINT safe", "CUT top north 2 10"])
+  mine.accepts(["DEPOSIT 3 north 2 2 50 {site.lean}"], "bo")
+  mine.accepts([each("UNDO", "ROLLBACK safe"), "BLEND"])
+}

@@ -7,11 +7,17 @@ import ./units { Name }
 import ./yard { Cut, Yard }
 
 pub const max_cuts = 1_000
+const max_savepoints = 1_000
 
 // A cut, and the ore that it took when it was tried.
 pub data Step { cut: Cut, cells: List<Cell> }
 
-pub type Trial { pub readonly shipment: Name, pub readonly steps: List<Step> = [] }
+pub type Trial {
+  pub readonly shipment: Name,
+  pub readonly steps: List<Step> = [],
+  savepoints: Map<Name, Size> = Map(),  // how many steps there were when each was set
+}
+  claim every _, count in @savepoints { count <= @steps.size }
 
 pub fn Trial.new(shipment: Name) -> Trial { Trial { shipment } }
 
@@ -52,4 +58,54 @@ pub fn Trial.try_cut(edit self, yard: Yard, cut: Cut) {
 
   // allow(lost-edit): the cut is only being tried
   @steps.push(Step { cut, cells: draft.dig(cut) })
+}
+
+// ## Going back
+
+// A name that's already in use is moved here.
+pub fn Trial.set_savepoint(edit self, name: Name) {
+  claim if succeeds { @savepoints.get(name) == @steps.size }
+
+  if @savepoints.size >= max_savepoints and not @savepoints.has(name) {
+    fail Refusal(:full, "a trial has at most {max_savepoints} savepoints")
+  }
+
+  @savepoints[name] = @steps.size
+}
+
+// The savepoint stays, so that it can be returned to again.
+pub fn Trial.roll_back(edit self, name: Name) {
+  claim succeeds == (old @savepoints).has(name)
+  claim if (old @savepoints).get(name) is some(count) { @steps == (old @steps)[..count] }
+
+  @keep_first(@savepoints.get(name) else fail Refusal(:missing, "there is no savepoint {name}"))
+}
+
+pub fn Trial.undo(edit self) {
+  if @steps.is_empty() { fail Refusal(:missing, "there is no cut to undo") }
+  @keep_first(@steps.size - 1)
+}
+
+// Tries the cuts afresh on the yard as it now is. The first that can't be made is dropped, with all
+// that follow it. Returns how many were dropped.
+pub fn Trial.refresh(edit self, yard: Yard) -> Size {
+  var draft = copy yard
+  tried = @steps.size
+  for at in 0..tried {
+    // allow(lost-edit): the cuts are only being tried
+    @steps[at].cells = draft.dig(@steps[at].cut) catch _ {
+      @keep_first(at)
+      return tried - at
+    }
+  }
+
+  0
+}
+
+// A savepoint goes when one of the cuts before it does.
+fn Trial.keep_first(edit self, count: Size) {
+  require count <= @steps.size
+
+  @savepoints.retain((_, saved) => saved <= count)
+  @steps.truncate(count)
 }
