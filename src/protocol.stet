@@ -1,8 +1,10 @@
 // Parses a line into a request. README.md lists the commands.
+import unicode
 import ./commands { Command }
 import ./ore { Analyte, Grade }
 import ./queries { Query, Survey }
 import ./refusal { Refusal }
+import ./shipment { Reason }
 import ./stack { Method }
 import ./target { GradeLimits, Target, TonnageLimits }
 import ./units { Amount, LotId, Name, Percent, Station, Thousandths, Tonnes }
@@ -14,6 +16,7 @@ pub type Request =
   | survey(Survey)
   | begin(shipment: Name)
   | in_trial(TrialRequest)
+  | commit(exception: Reason?)
   | abort
 
 pub type TrialRequest =
@@ -47,6 +50,8 @@ pub fn parse(line: [u8]) -> Request {
     ["SHIPMENTS"] => :query(:shipments(none))
     ["SHIPMENTS", after] => :query(:shipments(parse_name(after)))
     ["SHIPMENT", name] => :query(:shipment(parse_name(name)))
+    ["CUTS", name] => :query(:cuts(parse_name(name)))
+    ["SOURCES", name, cut] => :query(:sources(parse_name(name), parse_number(cut, "a cut")))
     ["BEGIN", shipment] => :begin(parse_name(shipment))
     ["CUT", method, pile, station, tonnes] => :in_trial(:cut(Cut {
       method: Method.from_name(method) else fail Refusal(:bad, "a method is top or face"),
@@ -60,6 +65,8 @@ pub fn parse(line: [u8]) -> Request {
     ["ROLLBACK", name] => :in_trial(:roll_back(parse_name(name)))
     ["UNDO"] => :in_trial(:undo)
     ["REFRESH"] => :in_trial(:refresh)
+    ["COMMIT"] => :commit(none)
+    ["COMMIT", "EXCEPT", ..] => :commit(parse_reason(words[2..]))
     ["ABORT"] => :abort
     [command, ..] if usage(command) is some(form) => fail Refusal(:bad, "usage: {form}")
     else => fail Refusal(:unknown, "that isn't a command")
@@ -76,6 +83,8 @@ table usage(command: Str) -> Str? {
   "LOT"       => "LOT lot"
   "SHIPMENTS" => "SHIPMENTS [after]"
   "SHIPMENT"  => "SHIPMENT shipment"
+  "CUTS"      => "CUTS shipment"
+  "SOURCES"   => "SOURCES shipment cut"
   "BEGIN"     => "BEGIN shipment"
   "CUT"       => "CUT top|face pile station tonnes"
   "BLEND"     => "BLEND"
@@ -84,6 +93,7 @@ table usage(command: Str) -> Str? {
   "ROLLBACK"  => "ROLLBACK name"
   "UNDO"      => "UNDO"
   "REFRESH"   => "REFRESH"
+  "COMMIT"    => "COMMIT [EXCEPT reason]"
   "ABORT"     => "ABORT"
   else        => none
 }
@@ -100,8 +110,20 @@ fn parse_station(word: Str) -> Station {
   fail Refusal(:bad, "a station is a number from 1 to {units.max_stations}")
 }
 
-fn parse_lot(word: Str) -> LotId {
-  LotId(word.parse_digits(10) else fail Refusal(:bad, "a lot is a whole number"))
+fn parse_number(word: Str, what: Str) -> Int {
+  word.parse_digits(10) else fail Refusal(:bad, "{what} is a whole number")
+}
+
+fn parse_lot(word: Str) -> LotId { LotId(parse_number(word, "a lot")) }
+
+// A reason is shown to other controllers, so it can't hold anything that would drive a terminal.
+fn parse_reason(words: [Str]) -> Reason {
+  text = words.join(" ")
+  if text.char_list().any(c => c.is_unsafe_to_print()) {
+    fail Refusal(:bad, "a reason can't have control characters")
+  }
+
+  Reason.of(unicode.trim(text)) else fail Refusal(:bad, "an exception needs a reason")
 }
 
 fn parse_amount(word: Str) -> Amount {

@@ -2,14 +2,21 @@
 import ./ore
 import ./refusal { Refusal }
 import ./shipment { Shipment }
-import ./state { Signature, State }
+import ./state { State }
+import ./target
 import ./trial { Step }
 import ./units { LotId, Name, Station, Tonnes }
 import ./yard { Yard }
 
 const shipments_per_page = 100
 
-pub type Query = piles | lot(LotId) | shipments(after: Name?) | shipment(Name)
+pub type Query =
+  | piles
+  | lot(LotId)
+  | shipments(after: Name?)
+  | shipment(Name)
+  | cuts(shipment: Name)
+  | sources(shipment: Name, cut: Int)
 
 // A look at a pile, which a trial sees with its own cuts made.
 pub type Survey = stations(pile: Name) | layers(pile: Name, station: Station)
@@ -21,6 +28,14 @@ pub fn answer(state: State, query: Query) -> Text {
     :lot(id) => "OK {describe_lot(state, id)}"
     :shipments(after) => listing(list_shipments(state, after))
     :shipment(name) => listing(list_record(state.shipment(name)))
+    :cuts(name) => {
+      _ = state.shipment(name)
+      listing(list_steps(state.steps.all().under(name).values()))
+    }
+    :sources(name, cut) => {
+      step = state.steps.get((name, cut)) else fail Refusal(:missing, "{name} has no cut {cut}")
+      listing(list_cells(step.cells))
+    }
   }
 }
 
@@ -82,18 +97,24 @@ fn describe_lot(state: State, id: LotId) -> Text {
   deposit = lot.deposit
   blend = ore.mix([ore.Cell { lot: id, tonnes: deposit.tonnes, grade: deposit.grade }])
   "pile={deposit.pile} first={deposit.first} last={deposit.last} {blend.describe()} "
-    + describe_signature(lot.signature)
+    + lot.signature.describe()
 }
 
 fn list_shipments(state: State, after: Name?) -> List<Text> {
   state.shipments.all()
     .after(after else "")
     .limit(shipments_per_page)
-    .map(row => "{row.key()} open")
+    .map(row => "{row.key()} {row.value().status()}")
 }
 
-fn list_record(shipment: Shipment) -> List<Text> { ["target {shipment.target.describe()}"] }
+fn list_record(shipment: Shipment) -> List<Text> {
+  var lines: List<Text> = ["target {shipment.target.describe()}"]
+  load = shipment.load else return lines
+  lines.push("committed {load.blend.describe()} {load.signature.describe()}")
+  if load.exception is some(reason) {
+    breaches = target.describe_breaches(shipment.target.breaches(load.blend))
+    lines.push("exception breaches={breaches} reason={reason}")
+  }
 
-fn describe_signature(signature: Signature) -> Text {
-  "by={signature.controller} at={signature.at}"
+  lines
 }

@@ -1,16 +1,20 @@
 // Why a request was refused. The client gets "ERR", the code and the explanation.
 
 pub type Code =
-  | unknown  // The line isn't a command.
-  | denied   // The client hasn't signed in.
-  | bad      // An argument is missing, malformed or out of range.
-  | missing  // Nothing has that name or number.
-  | exists   // Something already has that name or number.
-  | buried   // The cut's method can't reach that ore yet.
-  | short    // The station holds less than the cut asks for.
-  | trial    // The command needs a trial and there's none, or the other way round.
-  | stale    // The yard has changed under the trial's cuts.
-  | full     // One of the server's size limits has been reached.
+  | unknown    // The line isn't a command.
+  | denied     // The client hasn't signed in.
+  | bad        // An argument is missing, malformed or out of range.
+  | missing    // Nothing has that name or number.
+  | exists     // Something already has that name or number.
+  | buried     // The cut's method can't reach that ore yet.
+  | short      // The station holds less than the cut asks for.
+  | trial      // The command needs a trial and there's none, or the other way round.
+  | stale      // The yard has changed under the trial's cuts.
+  | committed  // The shipment has its ore already.
+  | empty      // There's no ore to commit.
+  | limits     // The blend is outside its limits, and no exception was given.
+  | needless   // An exception was given for a blend that's within its limits.
+  | full       // One of the server's size limits has been reached.
 
 pub data Refusal { code: Code, explanation: Text }
 

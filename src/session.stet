@@ -30,9 +30,16 @@ pub fn Session.respond<E>(
         fail Refusal(:trial, "a trial for {current.shipment} is in progress")
       }
 
-      _ = state.shipment(shipment)
+      state.shipment(shipment).check_open()
       @trial = Trial(shipment)
       "OK"
+    }
+    :commit(exception) => {
+      current = @trial else fail no_trial()
+      _ = save(:commit(current, exception))
+      reply = "OK {describe_progress(current, state.shipment(current.shipment).target)}"
+      @trial = none
+      reply
     }
     :abort => {
       _ = @trial.take() else fail no_trial()
@@ -48,7 +55,9 @@ pub fn Session.respond<E>(
 fn no_trial() -> Refusal { Refusal(:trial, "BEGIN a trial first") }
 
 fn continue_trial(edit current: Trial, request: TrialRequest, state: State) -> Text {
-  order = state.shipment(current.shipment).target
+  shipment = state.shipment(current.shipment)
+  shipment.check_open()
+  order = shipment.target
   match request {
     :cut(cut) => current.try_cut(state.yard, cut)
     :blend => _ = current.preview(state.yard)  // This fails if the blend is out of date.

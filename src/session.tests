@@ -108,3 +108,82 @@ test "a stale trial can also be mended by going back" {
   mine.accepts(["DEPOSIT 3 north 2 2 50 {site.lean}"], "bo")
   mine.accepts([each("UNDO", "ROLLBACK safe"), "BLEND"])
 }
+
+test "a commit takes the ore, records where it came from, and ends the trial" {
+  var mine = site.with_layered_pile()
+  mine.accepts(["BEGIN cape", "CUT top north 2 50", "CUT face north 1 150"])
+  (blend, cuts, stations) = (mine.send("BLEND"), mine.send("TRIAL"), mine.send("STATIONS north"))
+  expect mine.send("COMMIT") == blend
+  expect mine.send("COMMIT") == "ERR trial BEGIN a trial first"
+  expect mine.send("STATIONS north") == stations
+  expect mine.send("PILES")
+    == "LIST 1\nnorth stations=3 deposited=600.000 remaining=400.000 reclaimed=200.000"
+  expect mine.send("SHIPMENTS") == "LIST 2\ncape committed\ndock open"
+  expect mine.send("CUTS cape") == cuts
+  expect mine.send("SOURCES cape 2") == """
+    LIST 2
+    lot=2 tonnes=75.000 fe=64.0000 sio2=2.0000 al2o3=1.0000 p=0.0600
+    lot=1 tonnes=75.000 fe=60.0000 sio2=6.0000 al2o3=3.0000 p=0.1000
+    """
+  expect mine.send("SOURCES cape 3") == "ERR missing cape has no cut 3"
+  expect mine.send("CUTS dock") == "LIST 0"
+  expect mine.send("CUTS ghost") == "ERR missing there is no shipment ghost"
+}
+
+test "a blend outside its limits commits only with a reason, which is recorded" {
+  var mine = site.with_layered_pile()
+  piles = mine.send("PILES")
+  mine.accepts(["BEGIN cape", "CUT top north 1 100"], "bo")
+  expect mine.send("COMMIT", "bo") == "ERR limits tonnes-low,fe-high needs COMMIT EXCEPT reason"
+  for reason in ["", " \u{a0}", " \u{1b}[2J"] {
+    expect mine.send("COMMIT EXCEPT{reason}", "bo").starts_with("ERR bad ")
+  }
+
+  expect mine.send("PILES") == piles
+  mine.accepts(["COMMIT EXCEPT Müller agreed by phone"], "bo")
+  expect mine.send("SHIPMENT cape") == """
+    LIST 3
+    target tonnes=180.000/200.000/220.000 fe=61.000/62.000/63.000
+    committed tonnes=100.000 fe=64.0000 sio2=2.0000 al2o3=1.0000 p=0.0600 by=bo at=1970-01-01T00:00:00.000Z
+    exception breaches=tonnes-low,fe-high reason=Müller agreed by phone
+    """
+  expect mine.send("SHIPMENTS") == "LIST 2\ncape excepted\ndock open"
+}
+
+test "an exception can't cover an empty blend, or one that needs none" {
+  var mine = site.with_layered_pile()
+  mine.accepts(["BEGIN cape"])
+  expect mine.send(each("COMMIT", "COMMIT EXCEPT why not")) == "ERR empty the trial has no cuts"
+  mine.accepts(["CUT face north 1 200"])
+  expect mine.send("COMMIT EXCEPT just in case") == "ERR needless the blend is within its limits"
+  mine.accepts(["COMMIT"])
+}
+
+test "ore that one shipment has committed is gone for another, exception or not" {
+  var mine = site.with_layered_pile()
+  mine.accepts(["BEGIN cape", "CUT face north 1 200"])
+  mine.accepts(["BEGIN dock", "CUT top north 3 20", "CUT top north 1 180"], "bo")
+  mine.accepts(["COMMIT"])
+  stations = mine.send("STATIONS north")
+  expect mine.send(each("COMMIT", "COMMIT EXCEPT urgent"), "bo")
+    == "ERR stale cut 2 can no longer be made: the station holds only 0.000 tonnes"
+  expect mine.send("STATIONS north") == stations
+}
+
+test "two shipments can share a layer that has enough for both" {
+  var mine = site.with_layered_pile()
+  mine.accepts(["BEGIN cape", "CUT top north 2 50", "CUT face north 1 150"])
+  mine.accepts(["BEGIN dock", "CUT top north 2 50", "CUT face north 3 150", "COMMIT"], "bo")
+  mine.accepts(["COMMIT"])
+  expect mine.send("LAYERS north 2").starts_with("LIST 1\nlot=1 tonnes=100.000 ")
+}
+
+test "a shipment is committed once" {
+  var mine = site.with_layered_pile()
+  mine.accepts(["BEGIN cape", "CUT face north 1 200"])
+  mine.accepts(["BEGIN cape", "CUT face north 3 200", "COMMIT"], "bo")
+  refusal = "ERR committed it was committed by=bo at=1970-01-01T00:00:00.000Z"
+  expect mine.send(each("COMMIT", "BLEND")) == refusal
+  mine.accepts(["ABORT"])
+  expect mine.send("BEGIN cape") == refusal
+}

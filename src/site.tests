@@ -3,7 +3,8 @@ import server/saved_state
 import ./commands { Command }
 import ./protocol
 import ./session { Session }
-import ./state { Signature, State }
+import ./signature { Signature }
+import ./state { State }
 
 pub const lean = "fe=60 sio2=6 al2o3=3 p=0.1"
 pub const rich = "fe=64 sio2=2 al2o3=1 p=0.06"

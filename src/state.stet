@@ -2,13 +2,12 @@
 import server/saved_state
 import server/store
 import ./refusal { Refusal }
-import ./shipment { Shipment }
+import ./shipment { Load, Reason, Shipment }
+import ./signature { Signature }
 import ./target { Target }
+import ./trial { Step }
 import ./units { LotId, Name }
 import ./yard { Deposit, Yard }
-
-// Who did something, and when.
-pub data Signature { controller: Text, at: Moment }
 
 pub data Lot { deposit: Deposit, signature: Signature }
 
@@ -16,6 +15,8 @@ pub type State {
   pub yard: Yard = Yard.new(),
   pub readonly lots: store.Table<LotId, Lot> = store.Table(),
   pub readonly shipments: store.Table<Name, Shipment> = store.Table(),
+  // Each committed shipment's cuts, numbered from 1.
+  pub readonly steps: store.Table<(Name, Int), Step> = store.Table(),
 }
 
 pub State is store.Tables
@@ -27,7 +28,8 @@ pub State is saved_state.Stored {
   fn rules(before: State, after: State, edit tx: saved_state.Tx) {
     deposited = after.lots.total_change(before.lots, lot => lot.deposit.tonnes.units)
     remaining = after.yard.stacks.total_change(before.yard.stacks, stack => stack.remaining().units)
-    tx.guard_rule("tonnes deposited equal tonnes remaining", deposited == remaining)
+    reclaimed = after.shipments.total_change(before.shipments, shipment => shipment.tonnes().units)
+    tx.guard_rule("deposited equals remaining plus reclaimed", deposited == remaining + reclaimed)
 
     tx.guard_rule("a lot's record never changes", after.lots.all_old_rows(before.lots, _ => false))
   }
@@ -52,4 +54,21 @@ pub fn State.shipment(self, name: Name) -> Shipment {
 pub fn State.record_order(edit self, name: Name, target: Target) {
   if @shipments.has(name) { fail Refusal(:exists, "there is already a shipment {name}") }
   @shipments.insert(name, Shipment(target))
+}
+
+// Takes a trial's ore out of the yard for good. The cuts are checked here against the yard as it
+// now is, so of two trials that want the same ore, the later is refused.
+pub fn State.commit(
+  edit self,
+  name: Name,
+  steps: [Step],
+  exception: Reason?,
+  signature: Signature,
+) {
+  var shipment = @shipment(name)
+  shipment.check_open()
+  trial.replay(edit @yard, steps)
+  shipment.commit(Load { blend: trial.blend_of(steps), exception, signature })
+  @shipments.put(name, shipment)
+  for at, step in steps { @steps.insert((name, at + 1), step) }
 }

@@ -9,7 +9,8 @@ import ./commands { Command }
 import ./protocol
 import ./refusal { Refusal }
 import ./session { Session }
-import ./state { database, Signature }
+import ./signature { Signature }
+import ./state { database }
 
 const max_line_size = 1_024
 
