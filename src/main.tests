@@ -1,4 +1,5 @@
 // These tests run the real main on a simulated network, disk and clock.
+import tasks
 import server/scenarios { checkpoint, power_loss, send_sigterm, set_disk_fault, start, write_bytes }
 import ./client { send, sign_in }
 
@@ -89,5 +90,88 @@ test "whatever fails, a deposit is whole or absent, and repeating it doesn't cou
       or (second_reply == "OK" and first_reply != "OK")
     expect send("cy", "PILES")
       == "LIST 1\nnorth stations=4 deposited=400.000 remaining=400.000 reclaimed=0.000"
+  })
+}
+
+// Ann and Bo each have a trial of the pile's only 200 tonnes, for the shipments given.
+fn begin_rival_trials(anns: Str, bos: Str) {
+  for request in [
+    "PILE north 2",
+    "DEPOSIT 1 north 1 2 200 fe=62 sio2=4 al2o3=2 p=0.1",
+    "ORDER cape tonnes=200/200/200 fe=61/62/63",
+    "ORDER dock tonnes=200/200/200 fe=61/62/63",
+  ] {
+    expect send("ann", request) == "OK"
+  }
+
+  for (controller, shipment) in [("ann", anns), ("bo", bos)] {
+    for request in ["BEGIN {shipment}", "CUT top north 1 100", "CUT face north 2 100"] {
+      expect send(controller, request).starts_with("OK")
+    }
+  }
+}
+
+const untouched = "LIST 1\nnorth stations=2 deposited=200.000 remaining=200.000 reclaimed=0.000"
+const emptied = "LIST 1\nnorth stations=2 deposited=200.000 remaining=0.000 reclaimed=200.000"
+
+test "when two controllers commit the same ore at once, only one gets it" {
+  with_server(() => {
+    (bos, refusal) = each(("dock", "ERR stale "), ("cape", "ERR committed "))
+    begin_rival_trials("cape", bos)
+    replies =
+      simulate(only: [], () => tasks.map(["ann", "bo"], name => send(name, "COMMIT"))).sorted()
+    expect replies[0].starts_with(refusal) and replies[1].starts_with("OK cuts=2 ")
+    expect send("ann", "PILES") == emptied
+    expect send("ann", "SHIPMENTS").count("committed") == 1
+  })
+}
+
+test "a deposit that races with a commit is never shipped unseen" {
+  with_server(() => {
+    begin_rival_trials("cape", "dock")
+    (committed, deposited) = simulate(
+      only: [],
+      () => tasks.all(
+        () => send("ann", "COMMIT"),
+        () => send("bo", "DEPOSIT 2 north 1 1 50 fe=40 sio2=30 al2o3=9 p=1"),
+      ),
+    )
+    expect deposited == "OK"
+    expect committed.starts_with("OK cuts=2 tonnes=200.000 fe=62.0000 ")
+      or committed == "ERR stale cut 1 would now take different ore"
+    expect send("ann", "CUTS cape")
+      .starts_with(if committed.starts_with("OK") { "LIST 2" } else { "LIST 0" })
+    expect send("ann", "ABORT")
+      == if committed.starts_with("OK") { "ERR trial BEGIN a trial first" } else { "OK" }
+    expect send("ann", "LAYERS north 1").contains("lot=2 tonnes=50.000 ")
+  })
+}
+
+test "whatever fails, a commit is whole or absent, and a confirmed one is kept" {
+  with_server(() => {
+    begin_rival_trials("cape", "dock")
+    reply = simulate(() => send("ann", "COMMIT"))
+
+    sign_in("cy")
+    (piles, cuts) = (send("cy", "PILES"), send("cy", "CUTS cape"))
+    if send("cy", "SHIPMENTS") == "LIST 2\ncape committed\ndock open" {
+      expect piles == emptied and cuts.starts_with("LIST 2\n")
+      expect not reply.starts_with("ERR down")
+    } else {
+      expect piles == untouched and cuts == "LIST 0"
+      expect not reply.starts_with("OK")
+    }
+  })
+}
+
+test "a commit that can't be saved keeps its trial, so it can be sent again" {
+  with_server(() => {
+    begin_rival_trials("cape", "dock")
+    set_disk_fault(:full)
+    expect send("ann", "COMMIT") == "ERR down nothing was saved"
+    expect send("bo", "PILES") == untouched
+    set_disk_fault(:ok)
+    expect send("ann", "COMMIT").starts_with("OK ")
+    expect send("bo", "PILES") == emptied
   })
 }

@@ -27,6 +27,10 @@ pub fn Stack.remaining(self) -> Tonnes {
   @deposited - @reclaimed
 }
 
+// These have names so that proofs in different modules can speak of the same totals.
+pub fn kilograms_deposited(stack: Stack) -> Int { stack.deposited.units }
+pub fn kilograms_reclaimed(stack: Stack) -> Int { stack.reclaimed.units }
+
 pub fn Stack.add_layer(edit self, cell: Cell) {
   claim succeeds == (old @layers.size < max_layers)
   claim if succeeds {

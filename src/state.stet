@@ -1,9 +1,11 @@
 // The saved records, and the rules that every change to them has to follow.
 import server/saved_state
 import server/store
+import ./ore { Cell }
 import ./refusal { Refusal }
 import ./shipment { Load, Reason, Shipment }
 import ./signature { Signature }
+import ./stack { kilograms_deposited, kilograms_reclaimed }
 import ./target { Target }
 import ./trial { Step }
 import ./units { LotId, Name }
@@ -26,12 +28,74 @@ pub const database = saved_state.Database<State>.new()
 pub State is saved_state.Stored {
   // This runs after every change, and nothing is saved if a rule is broken.
   fn rules(before: State, after: State, edit tx: saved_state.Tx) {
-    deposited = after.lots.total_change(before.lots, lot => lot.deposit.tonnes.units)
-    remaining = after.yard.stacks.total_change(before.yard.stacks, stack => stack.remaining().units)
-    reclaimed = after.shipments.total_change(before.shipments, shipment => shipment.tonnes().units)
-    tx.guard_rule("deposited equals remaining plus reclaimed", deposited == remaining + reclaimed)
+    // A Stack's own claim says that what remains is the difference between these two.
+    deposits_add_up = tx.keeps_rule(
+      "the stations were given what the lots weigh",
+      after.yard.stacks.total_change(before.yard.stacks, kilograms_deposited)
+        == after.lots.total_change(before.lots, lot => lot.deposit.tonnes.units),
+    )
+    proved require deposits_add_up
 
-    tx.guard_rule("a lot's record never changes", after.lots.all_old_rows(before.lots, _ => false))
+    shipments_add_up = tx.keeps_rule(
+      "the stations gave up what the shipments weigh",
+      after.yard.stacks.total_change(before.yard.stacks, kilograms_reclaimed)
+        == after.shipments.total_change(before.shipments, shipment => shipment.tonnes().units),
+    )
+    proved require shipments_add_up
+
+    records_are_final = tx.keeps_rule(
+      "a lot, a committed shipment and its cuts never change",
+      after.lots.all_old_rows(before.lots, _ => false)
+        and after.shipments.all_old_rows(before.shipments, shipment => shipment.load is none)
+        and after.steps.all_old_rows(before.steps, _ => false),
+    )
+    proved require records_are_final
+
+    limits_are_final = tx.keeps_rule(
+      "a shipment's limits never change",
+      after.shipments.all_changes(
+        before.shipments,
+        (_, was, now) => was is none or was?.target == now?.target,
+      ),
+    )
+    proved require limits_are_final
+
+    tx.guard_rule("a cell loses exactly what shipments claim from it", cells_balance(before, after))
+  }
+}
+
+// Whether each cell went down by what the new cuts claim of it. A new lot's cells have no earlier
+// weight, so the rule on totals covers those.
+fn cells_balance(before: State, after: State) -> Bool {
+  var unexplained = Map<(Name, Int, LotId), Int>()
+  _ = after.yard.stacks.all_changes(before.yard.stacks, ((pile, station), was, now) => {
+    if was is some(stack) { tally(edit unexplained, pile, station, stack.layers, -1) }
+    if now is some(stack) { tally(edit unexplained, pile, station, stack.layers, 1) }
+    true
+  })
+
+  _ = after.steps.all_changes(before.steps, (_, _, now) => {
+    if now is some(step) {
+      tally(edit unexplained, step.cut.pile, step.cut.station, step.cells, 1)
+    }
+
+    true
+  })
+
+  unexplained.all(((_, _, lot), kilograms) => {
+    kilograms == 0 or (after.lots.has(lot) and not before.lots.has(lot))
+  })
+}
+
+fn tally(
+  edit totals: Map<(Name, Int, LotId), Int>,
+  pile: Name,
+  station: Int,
+  cells: [Cell],
+  sign: Int,
+) {
+  for cell in cells {
+    totals.get_or_insert((pile, station, cell.lot), 0) += sign * cell.tonnes.units
   }
 }
 
@@ -70,5 +134,12 @@ pub fn State.commit(
   trial.replay(edit @yard, steps)
   shipment.commit(Load { blend: trial.blend_of(steps), exception, signature })
   @shipments.put(name, shipment)
-  for at, step in steps { @steps.insert((name, at + 1), step) }
+  for at, step in steps {
+    invariant @steps.has_same_origin(old @steps)
+    invariant every key: (Name, Int) {
+      if (old @steps).row(key) is some(kept) { @steps.row(key) == kept }
+    }
+
+    @steps.insert((name, at + 1), step)
+  }
 }

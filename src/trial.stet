@@ -21,8 +21,17 @@ pub type Trial {
 
 pub fn Trial.new(shipment: Name) -> Trial { Trial { shipment } }
 
+spec fn kilograms(steps: [Step]) -> Int {
+  steps.sum(step => step.cells.sum(cell => cell.tonnes.units))
+}
+
 pub fn blend_of(steps: [Step]) -> Blend {
-  claim result.tonnes.units == steps.sum(step => step.cells.sum(cell => cell.tonnes.units))
+  claim result.tonnes.units == kilograms(steps)
+  claim every analyte: ore.Analyte {
+    result.content(analyte) == steps.sum(step => {
+      step.cells.sum(cell => cell.tonnes.units * cell.grade.percent(analyte).units)
+    })
+  }
 
   var blend = Blend {}
   for step in steps { blend = blend.plus(step.cells) }
@@ -32,7 +41,11 @@ pub fn blend_of(steps: [Step]) -> Blend {
 // Makes the cuts again, and fails unless each takes exactly what it did when it was tried. Discard
 // the Yard if it fails.
 pub fn replay(edit yard: Yard, steps: [Step]) {
+  claim if succeeds { yard.has_moved(old yard, 0, kilograms(steps)) }
+
   for at, step in steps {
+    invariant yard.has_moved(old yard, 0, kilograms(steps[..at]))
+
     cells = yard.dig(step.cut) catch refused {
       fail Refusal(:stale, "cut {at + 1} can no longer be made: {refused.explanation}")
     }

@@ -2,7 +2,7 @@
 import server/store
 import ./ore { Cell, Grade }
 import ./refusal { Refusal }
-import ./stack { Method, Stack }
+import ./stack { kilograms_deposited, kilograms_reclaimed, Method, Stack }
 import ./units { Amount, LotId, Name, Station, Tonnes }
 
 pub const max_piles = 100
@@ -50,13 +50,24 @@ pub fn Yard.stack(self, pile: Name, station: Station) -> Stack {
   @stacks.get((pile, station)) else Stack.new()
 }
 
+// Whether the stations' totals have gone up by these many kilograms since `was`.
+pub spec fn Yard.has_moved(self, was: Yard, deposited: Int, reclaimed: Int) -> Bool {
+  @stacks.sum_change(was.stacks, kilograms_deposited) == deposited
+    and @stacks.sum_change(was.stacks, kilograms_reclaimed) == reclaimed
+}
+
 // If this fails, discard the Yard, since some stations may have got their share.
 pub fn Yard.deposit(edit self, deposit: Deposit) {
+  claim if succeeds { @has_moved(old self, deposit.tonnes.units, 0) }
+
   Deposit { lot, pile, first, last, tonnes, grade } = deposit
   if first > last { fail Refusal(:bad, "the first station is after the last") }
 
   var kilograms_left = tonnes.units
   for station in first..last + 1 {
+    invariant @has_moved(old self, tonnes.units - kilograms_left, 0)
+    invariant station <= last or kilograms_left == 0
+
     share = Amount.of(Tonnes.units(kilograms_left / (last + 1 - station)))
       else fail Refusal(:bad, "each station needs at least a kilogram")
     var stack = @stack(pile, station)
@@ -105,6 +116,7 @@ pub fn Yard.dig(edit self, cut: Cut) -> List<Cell> {
   }
 
   claim if succeeds { result.sum(cell => cell.tonnes.units) == cut.tonnes.units }
+  claim if succeeds { @has_moved(old self, 0, cut.tonnes.units) }
   claim if fails { identical(self, old self) }
 
   var stack = @stack(cut.pile, cut.station)

@@ -1,0 +1,53 @@
+// These tests break each rule in `State.rules` on purpose, which the commands never do.
+import ./site
+import ./yard { Cut }
+
+const signed = Signature { controller: "ann", at: Moment.epoch() }
+const whole_face = Cut { method: :face, pile: "north", station: 1, tonnes: 200 }
+
+// Returns whether the rules allow an edit. It starts with station 3 committed to dock.
+fn is_allowed(make_edit: fn(edit State) fails Refusal) -> Bool {
+  var mine = site.with_layered_pile()
+  mine.accepts(["BEGIN dock", "CUT face north 3 200", "COMMIT"])
+  var after = copy mine.state
+  make_edit(edit after)
+  site.keeps_rules(mine.state, after)
+}
+
+// Digs `whole_face` for cape, but records that the ore came from this station.
+fn ship_as_if_from(edit state: State, station: units.Station) {
+  cells = state.yard.dig(whole_face)
+  load = Load { blend: ore.mix(cells), exception: none, signature: signed }
+  _ = state.shipments.update("cape", shipment => shipment.commit(load))
+  state.steps.insert(("cape", 1), Step { cut: Cut { ..whole_face, station }, cells })
+}
+
+test "a shipment can't claim ore that another has, even if the totals agree" {
+  expect is_allowed(state => ship_as_if_from(edit state, 1))
+  expect not is_allowed(state => ship_as_if_from(edit state, 3))
+}
+
+test "ore can't vanish, or appear without a lot" {
+  expect not is_allowed(state => { _ = state.yard.dig(whole_face) })
+  expect not is_allowed(state => {
+    lot = state.lots.get(LotId(1)) else panic("the pile has a lot 1")
+    state.yard.deposit(Deposit { ..lot.deposit, lot: LotId(9) })
+  })
+}
+
+test "a lot can't be recorded without its ore" {
+  expect not is_allowed(state => {
+    state.lots.insert(LotId(9), state.lots.get(LotId(1)) else panic("the pile has a lot 1"))
+  })
+}
+
+test "records can't be rewritten" {
+  expect not is_allowed(state => {
+    _ = state.lots.update(LotId(1), lot => { lot.deposit.grade.fe = 70 })
+  })
+
+  expect not is_allowed(state => state.steps.remove(("dock", 1)))
+  expect not is_allowed(state => {
+    state.shipments.put("cape", Shipment(Target { ..state.shipment("cape").target, grades: [] }))
+  })
+}
