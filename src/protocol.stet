@@ -10,6 +10,9 @@ import ./target { GradeLimits, Target, TonnageLimits }
 import ./units { Amount, LotId, Name, Percent, Station, Thousandths, Tonnes }
 import ./yard { Cut, Deposit }
 
+const usual_ranking_size = 10
+const max_ranking_size = 100
+
 pub type Request =
   | command(Command)
   | query(Query)
@@ -26,6 +29,7 @@ pub type TrialRequest =
   | savepoint(Name)
   | roll_back(Name)
   | undo
+  | rank(bite: Amount, count: Size)
   | refresh
 
 pub fn parse(line: [u8]) -> Request {
@@ -63,6 +67,8 @@ pub fn parse(line: [u8]) -> Request {
     ["TRIAL"] => :in_trial(:list_cuts)
     ["SAVEPOINT", name] => :in_trial(:savepoint(parse_name(name)))
     ["ROLLBACK", name] => :in_trial(:roll_back(parse_name(name)))
+    ["RANK", bite] => :in_trial(:rank(parse_amount(bite), usual_ranking_size))
+    ["RANK", bite, count] => :in_trial(:rank(parse_amount(bite), parse_ranking_size(count)))
     ["UNDO"] => :in_trial(:undo)
     ["REFRESH"] => :in_trial(:refresh)
     ["COMMIT"] => :commit(none)
@@ -91,6 +97,7 @@ table usage(command: Str) -> Str? {
   "TRIAL"     => "TRIAL"
   "SAVEPOINT" => "SAVEPOINT name"
   "ROLLBACK"  => "ROLLBACK name"
+  "RANK"      => "RANK tonnes [count]"
   "UNDO"      => "UNDO"
   "REFRESH"   => "REFRESH"
   "COMMIT"    => "COMMIT [EXCEPT reason]"
@@ -115,6 +122,11 @@ fn parse_number(word: Str, what: Str) -> Int {
 }
 
 fn parse_lot(word: Str) -> LotId { LotId(parse_number(word, "a lot")) }
+
+fn parse_ranking_size(word: Str) -> Size {
+  if word.parse_digits(10) is some(count) and 1 <= count <= max_ranking_size { return count }
+  fail Refusal(:bad, "a count is from 1 to {max_ranking_size}")
+}
 
 // A reason is shown to other controllers, so it can't hold anything that would drive a terminal.
 fn parse_reason(words: [Str]) -> Reason {

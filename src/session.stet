@@ -1,10 +1,12 @@
 // One controller's session, which may have a trial in progress. Nothing here waits.
 import ./commands { Command }
+import ./ore { Blend }
 import ./protocol { Request, TrialRequest }
 import ./queries
+import ./ranking
 import ./refusal { Refusal }
 import ./state { State }
-import ./target
+import ./target { Target }
 import ./trial { Trial }
 
 pub type Session { trial: Trial? = none }
@@ -68,14 +70,28 @@ fn continue_trial(edit current: Trial, request: TrialRequest, state: State) -> T
       dropped = current.refresh(state.yard)
       return "OK dropped={dropped} {describe_progress(current, order)}"
     }
+    :rank(bite, count) => {
+      current.check_room()
+      ranked = ranking.rank(current.preview(state.yard), order, trial.blend_of(current.steps), bite)
+      return queries.listing(ranked.first_items(count).map(each => describe_candidate(each, order)))
+    }
     :list_cuts => return queries.listing(queries.list_steps(current.steps))
   }
 
   "OK {describe_progress(current, order)}"
 }
 
-fn describe_progress(current: Trial, order: target.Target) -> Text {
-  blend = trial.blend_of(current.steps)
-  "cuts={current.steps.size} {blend.describe()} "
-    + "breaches={target.describe_breaches(order.breaches(blend))}"
+fn describe_progress(current: Trial, order: Target) -> Text {
+  "cuts={current.steps.size} {describe_blend(trial.blend_of(current.steps), order)}"
+}
+
+// The first four words are what CUT takes.
+fn describe_candidate(candidate: ranking.Candidate, order: Target) -> Text {
+  cut = candidate.cut
+  "{cut.method.name} {cut.pile} {cut.station} {cut.tonnes} miss={candidate.distance.worst} "
+    + describe_blend(candidate.blend, order)
+}
+
+fn describe_blend(blend: Blend, order: Target) -> Text {
+  "{blend.describe()} breaches={target.describe_breaches(order.breaches(blend))}"
 }

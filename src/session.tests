@@ -51,7 +51,7 @@ test "a deposit makes a trial stale only if it changes what a cut takes" {
   mine.accepts(["DEPOSIT 3 north 3 3 5 {site.lean}"], "bo")
   mine.accepts(["BLEND"])
   mine.accepts(["DEPOSIT 4 north 2 2 5 {site.lean}"], "bo")
-  expect mine.send(each("BLEND", "CUT top north 3 1", "STATIONS north"))
+  expect mine.send(each("BLEND", "CUT top north 3 1", "STATIONS north", "RANK 1"))
     == "ERR stale cut 2 would now take different ore"
 }
 
@@ -59,7 +59,8 @@ test "a trial has at most a thousand cuts" {
   var mine = site.with_layered_pile()
   mine.accepts(["BEGIN cape"])
   for _ in 0..1_000 { mine.accepts(["CUT top north 1 0.001"]) }
-  expect mine.send("CUT top north 1 0.001") == "ERR full a trial has at most 1000 cuts"
+  expect mine.send(each("CUT top north 1 0.001", "RANK 1"))
+    == "ERR full a trial has at most 1000 cuts"
 }
 
 test "rolling back restores the blend and the ore, and forgets later savepoints" {

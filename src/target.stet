@@ -44,6 +44,42 @@ pub fn Target.breaches(self, blend: Blend) -> List<Breach> {
   found
 }
 
+// How far a grade is from its aim, as a percentage of the room that the limit on that side allows.
+pub type Miss = Decimal(2)
+
+pub fn GradeLimits.miss(self, blend: Blend) -> Miss {
+  require blend.tonnes > 0
+
+  // It's rounded up, so that it's zero only on the aim, and over 100 exactly when out of limits.
+  claim result >= 0
+    and (result == 0) == (blend.content(@analyte) == @aim.units * blend.tonnes.units)
+  claim (result <= 100) == @allow(blend)
+
+  gap = blend.content(@analyte) - @aim.units * blend.tonnes.units
+  room = if gap >= 0 { @high - @aim } else { @aim - @low }
+  hundredths = gap.abs().mul_div(100 * 100, room.units * blend.tonnes.units, :ceiling)
+    else panic("a grade is from 0 to 100 percent, and its limits leave room")
+  Miss.units(hundredths)
+}
+
+// The largest of a blend's misses, and their sum.
+pub data Distance { worst: Miss = 0, total: Miss = 0 }
+
+pub fn Target.distance(self, blend: Blend) -> Distance {
+  require blend.tonnes > 0
+
+  // So a blend whose grades are all in limits is always closer than one whose grades aren't.
+  claim (result.worst <= 100) == every limits in @grades { limits.allow(blend) }
+
+  var distance = Distance {}
+  for limits in @grades {
+    miss = limits.miss(blend)
+    distance = Distance { worst: max(distance.worst, miss), total: distance.total + miss }
+  }
+
+  distance
+}
+
 pub fn describe_breaches(breaches: [Breach]) -> Text {
   if breaches.is_empty() { return "none" }
   names = breaches.map(breach => match breach {

@@ -63,10 +63,14 @@ pub fn Trial.preview(self, yard: Yard) -> Yard {
   draft
 }
 
+pub fn Trial.check_room(self) {
+  if @steps.size >= max_cuts { fail Refusal(:full, "a trial has at most {max_cuts} cuts") }
+}
+
 pub fn Trial.try_cut(edit self, yard: Yard, cut: Cut) {
   claim if fails { identical(self, old self) }
 
-  if @steps.size >= max_cuts { fail Refusal(:full, "a trial has at most {max_cuts} cuts") }
+  @check_room()
   var draft = @preview(yard)
 
   // allow(lost-edit): the cut is only being tried
