@@ -1,0 +1,32 @@
+import ./site
+
+const sample_lines: [Str] = [
+  "PILE south 100",
+  "DEPOSIT 3 north 1 3 300 fe=60 sio2=6 al2o3=3 p=0.1",
+  "ORDER pier tonnes=1/2/3 fe=61/62/63 p=0/0/1",
+  "LAYERS north 1",
+  "LOT 1",
+  "SHIPMENTS cape",
+  "SOURCES cape 1",
+  "CUT face north 1 5",
+  "RANK 5 3",
+  "COMMIT EXCEPT a reason",
+]
+
+test "a line with any one word replaced gets an answer" (word: Text, number: Int) {
+  var mine = site.with_layered_pile()
+  mine.accepts(["BEGIN cape", "CUT top north 1 5"])
+  for line in sample_lines {
+    words = line.words().list()
+    for at in 0..words.size {
+      for odd in [word, "{number}", "fe={word}", "fe={number}", "tonnes=1/{number}/{word}"] {
+        reply = mine.send("{words[..at].join(" ")} {odd} {words[at + 1..].join(" ")}")
+        expect reply.words().first() is some("OK" | "LIST" | "ERR")
+      }
+    }
+  }
+}
+
+test "bytes that aren't text aren't a command" {
+  expect parse([0xff, 0xfe]) fails Refusal { code: :unknown, .. }
+}
