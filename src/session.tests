@@ -188,3 +188,18 @@ test "a shipment is committed once" {
   mine.accepts(["ABORT"])
   expect mine.send("BEGIN cape") == refusal
 }
+
+test "the heaviest trial that the limits allow doesn't overflow" {
+  var mine =
+    site.after(["PILE a 4", "ORDER cape tonnes=1/2/3 fe=0/0/100 p=99.998/99.999/100", "BEGIN cape"])
+  for lot in 0..1_000 {
+    station = 1 + lot / 250
+    mine.accepts(["DEPOSIT {lot} a {station} {station} 10000000 fe=100 sio2=0 al2o3=0 p=0"])
+  }
+
+  expect mine.send("RANK 10000000 1").starts_with("LIST 1\ntop a 1 2.000 miss=9999900.00 ")
+  for cut in 0..1_000 { mine.accepts(["CUT top a {1 + cut % 4} 10000000"]) }
+  expect mine.send("COMMIT EXCEPT all of it")
+    == "OK cuts=1000 tonnes=10000000000.000 fe=100.0000 sio2=0.0000 al2o3=0.0000 p=0.0000 "
+      + "breaches=tonnes-high,p-low"
+}

@@ -1,6 +1,7 @@
 // Handles one connection. A write gets its reply only once it's on disk.
 import error
 import net
+import tasks
 import server/auth_throttle
 import server/config
 import server/listener
@@ -18,6 +19,10 @@ pub const options: listener.Options = listener.Options {
   idle_timeout: 1h,
   request_read_timeout: 30s,
   shutdown_timeout: 4s,
+  // The largest trial holds 12 MB of cells, and committing it takes several times that for a
+  // moment.
+  memory_per_connection: 16 << 20,
+  limits: tasks.Limits { cpu: :per_slice(10s), memory: 256 << 20 },
 }
 
 pub fn handle_connection(edit connection: listener.Connection, controllers: config.Tokens) {

@@ -1,0 +1,128 @@
+#!/usr/bin/env python3
+"""Tries the built server with real sockets: many rivals, a kill, and the largest trial.
+
+The test runner sets PROGRAM and PORT. PILES is how many piles to fill to their limits.
+"""
+import os
+import socket
+import subprocess
+import time
+from concurrent.futures import ThreadPoolExecutor
+
+PORT = int(os.environ["PORT"])
+PILES = int(os.environ.get("PILES", "1"))
+TOKEN = os.urandom(16).hex()
+STATIONS, LAYERS, CUTS = 100, 250, 1000
+
+
+def start():
+    server = subprocess.Popen(
+        [os.environ["PROGRAM"], "--listen", f"127.0.0.1:{PORT}", "--data", "data"],
+        env={**os.environ, "CONTROLLERS": f"ann:{TOKEN}"},
+        stdout=subprocess.PIPE,
+    )
+    assert server.stdout.readline().startswith(b"listening")
+    return server
+
+
+class Client:
+    def __init__(self):
+        self.stream = socket.create_connection(("127.0.0.1", PORT), timeout=120).makefile("rw")
+        self.accepts(f"LOGIN {TOKEN}")
+
+    def send(self, request):
+        """Returns the lines of a listing, or else the one line of the reply."""
+        print(request, file=self.stream, flush=True)
+        reply = self.stream.readline().strip()
+        if reply.startswith("LIST "):
+            return [self.stream.readline().strip() for _ in range(int(reply[5:]))]
+        return reply
+
+    def accepts(self, request):
+        reply = self.send(request)
+        assert reply.startswith("OK"), (request, reply)
+
+    def timed(self, request):
+        began = time.monotonic()
+        reply = self.send(request)
+        print(f"{request}: {time.monotonic() - began:.3f} s")
+        return reply
+
+
+def fifty_rivals_share_ore_for_ten():
+    owner = Client()
+    owner.accepts("PILE small 1")
+    owner.accepts("DEPOSIT 0 small 1 1 1000 fe=62 sio2=4 al2o3=2 p=0.1")
+    rivals = [Client() for _ in range(50)]
+    for number, rival in enumerate(rivals):
+        rival.accepts(f"ORDER s{number} tonnes=100/100/100 fe=61/62/63")
+        rival.accepts(f"BEGIN s{number}")
+        rival.accepts("CUT top small 1 100")
+
+    with ThreadPoolExecutor(len(rivals)) as pool:
+        replies = list(pool.map(lambda rival: rival.send("COMMIT"), rivals))
+    assert sum(reply.startswith("OK") for reply in replies) == 10, replies
+    assert sum(reply.startswith("ERR stale") for reply in replies) == 40, replies
+
+
+def others_are_served_during_a_burst(busy):
+    other, burst = Client(), 300
+    began = time.monotonic()
+    print("BLEND\n" * burst, end="", file=busy.stream, flush=True)
+    time.sleep(0.05)
+    asked = time.monotonic()
+    assert other.timed("LOT 0").startswith("OK")
+    waited = time.monotonic() - asked
+    for _ in range(burst):
+        assert busy.stream.readline().startswith("OK")
+    assert waited < (time.monotonic() - began) / 2
+
+
+def the_largest_trial_commits():
+    """Every cut goes through every layer of a full station."""
+    client = Client()
+    piles = min(PILES, 99)  # The rivals' pile is the hundredth.
+    for pile in range(piles):
+        client.accepts(f"PILE p{pile} {STATIONS}")
+        for layer in range(LAYERS):
+            lot = 1 + pile * LAYERS + layer
+            grade = f"fe={100 - layer / 1000:.3f} sio2=0 al2o3=0 p=0"
+            client.accepts(f"DEPOSIT {lot} p{pile} 1 {STATIONS} 10000000 {grade}")
+
+    client.accepts("ORDER big tonnes=1/10000000/10000000 fe=0/0/0.001 sio2=0/1/2 al2o3=0/1/2 p=0/1/2")
+    client.accepts("BEGIN big")
+    assert len(client.timed("RANK 10000000 100")) == 100
+
+    # A station holds ten of these cuts.
+    for cut in range(CUTS):
+        pile, turn = cut % piles, cut // piles
+        client.accepts(f"CUT face p{pile} {1 + turn // 10} 2500000")
+
+    others_are_served_during_a_burst(client)
+    assert len(client.timed("STATIONS p0")) == STATIONS
+    assert len(client.timed("TRIAL")) == CUTS
+    assert client.timed("REFRESH").startswith("OK dropped=0 cuts=1000 tonnes=2500000000.000 fe=99.8755 ")
+    assert client.timed("COMMIT").startswith("ERR limits")
+    assert client.timed("COMMIT EXCEPT it is a test").startswith("OK cuts=1000 ")
+    assert len(client.timed("CUTS big")) == CUTS
+    assert len(client.timed("SOURCES big 1000")) == LAYERS
+
+
+def records():
+    client = Client()
+    return [client.timed(request) for request in ["PILES", "SHIPMENTS", "SHIPMENT big", "CUTS big"]]
+
+
+server = start()
+try:
+    fifty_rivals_share_ore_for_ten()
+    the_largest_trial_commits()
+    before = records()
+    server.kill()
+    server.wait()
+    server = start()
+    assert records() == before
+    server.terminate()
+    assert server.wait(30) == 0
+finally:
+    server.kill()
