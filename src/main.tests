@@ -50,13 +50,12 @@ test "a write that can't be saved isn't visible" {
   })
 }
 
-test "a line that isn't a command closes the connection, and the lines after it aren't run" {
+test "a typing mistake doesn't cost a controller their trial" {
   with_server(() => {
+    begin_rival_trials("cape", "dock")
     expect send("ann", "PILE north") == "ERR bad usage: PILE name stations"
-    reply = write_bytes("ann", "HELLO\nPILE north 4\n", 1s)
-    expect reply.bytes() == "ERR unknown that isn't a command\n"
-    expect reply.is_closed()
-    expect send("bo", "PILES") == "LIST 0"
+    expect send("ann", each("COMIT", "commit", "")) == "ERR unknown that isn't a command"
+    expect send("ann", "BLEND").starts_with("OK cuts=2 ")
   })
 }
 

@@ -26,6 +26,8 @@ pub const options: listener.Options = listener.Options {
 }
 
 pub fn handle_connection(edit connection: listener.Connection, controllers: config.Tokens) {
+  // Anything but a good LOGIN ends the connection, so another protocol's lines never run as
+  // commands.
   first_line = next_line(edit connection)
   controller = sign_in(connection.socket, first_line, controllers) catch refused {
     return connection.send("{refused.reply()}\n")
@@ -37,9 +39,6 @@ pub fn handle_connection(edit connection: listener.Connection, controllers: conf
     line = next_line(edit connection)
     reply = respond(edit session, line, controller) catch e {
       match e {
-        // The client may be speaking another protocol, so its later lines mustn't run as commands.
-        Refusal(refused) if refused.code is :unknown =>
-          return connection.send("{refused.reply()}\n")
         Refusal(refused) => refused.reply()
         error.Error(failure) => report_unsaved(failure)
       }
