@@ -129,6 +129,12 @@ pub fn State.commit(
   exception: Reason?,
   signature: Signature,
 ) {
+  // The blend that's judged and recorded is that of these cuts.
+  claim if succeeds {
+    @shipments.row(name) is some(saved)
+      and saved.load == Load { blend: trial.blend_of(steps), exception, signature }
+  }
+
   var shipment = @shipment(name)
   shipment.check_open()
   trial.replay(edit @yard, steps)

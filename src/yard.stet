@@ -2,7 +2,7 @@
 import server/store
 import ./ore { Cell, Grade }
 import ./refusal { Refusal }
-import ./stack { kilograms_deposited, kilograms_reclaimed, Method, Stack }
+import ./stack { held, is_dug_from_top, kilograms_deposited, kilograms_reclaimed, Method, Stack }
 import ./units { Amount, LotId, Name, Station, Tonnes }
 
 pub const max_piles = 100
@@ -79,8 +79,12 @@ pub fn Yard.deposit(edit self, deposit: Deposit) {
 
 // ## Cuts
 
+pub spec fn Yard.layers_at(self, pile: Name, station: Int) -> [Cell] {
+  if @stacks.row((pile, station)) is some(stack) { stack.layers } else { [] }
+}
+
 pub spec fn Yard.holds_ore_at(self, pile: Name, station: Int) -> Bool {
-  @stacks.row((pile, station)) is some(stack) and stack.layers.size > 0
+  @layers_at(pile, station).size > 0
 }
 
 // Whether a machine can drive up to the station from one end of the pile without meeting ore.
@@ -111,13 +115,31 @@ fn Yard.is_clear(self, pile: Name, from: Int, to: Int) -> Bool {
 
 // Makes a cut, and returns its ore. A cut that's refused changes nothing.
 pub fn Yard.dig(edit self, cut: Cut) -> List<Cell> {
-  claim if succeeds and cut.method is :face {
-    (old self).is_open_from_an_end(cut.pile, cut.station)
-  }
+  spec was = (old self).layers_at(cut.pile, cut.station)
+  spec is_in_pile = (old @piles).row(cut.pile) is some(pile) and cut.station <= pile.length
+  spec is_in_reach = cut.method is :top or (old self).is_open_from_an_end(cut.pile, cut.station)
 
+  claim succeeds
+    == (is_in_pile and is_in_reach and cut.tonnes.units <= was.sum(cell => cell.tonnes.units))
+  claim if fails { identical(self, old self) }
   claim if succeeds { result.sum(cell => cell.tonnes.units) == cut.tonnes.units }
   claim if succeeds { @has_moved(old self, 0, cut.tonnes.units) }
-  claim if fails { identical(self, old self) }
+
+  // The ore all comes out of the cut's own station, and a top cut leaves what's below untouched.
+  claim if succeeds {
+    @stacks.differs_only_at(old @stacks, (cut.pile, cut.station))
+  }
+
+  claim if succeeds {
+    every lot: LotId, grade: Grade {
+      held(result, lot, grade) + held(@layers_at(cut.pile, cut.station), lot, grade)
+        == held(was, lot, grade)
+    }
+  }
+
+  claim if succeeds and cut.method is :top {
+    is_dug_from_top(was, @layers_at(cut.pile, cut.station))
+  }
 
   var stack = @stack(cut.pile, cut.station)
   if not @can_reach(cut.method, cut.pile, cut.station) {
