@@ -19,3 +19,23 @@ SPEC.md is a brief, so these were decided here. Each could be decided another wa
 4. A blend outside its limits cannot commit without a recorded exception.
 5. What I commit is the blend that I tried, and nothing that I only tried changes a pile.
 6. A deposit or a commit that was confirmed is never lost, and none is ever half done.
+
+## Other rules
+- A trial is lost when its connection ends, as it does after an hour of silence or at a restart.
+- A blend exactly on a limit is inside it. Limits are tested on the exact blend, though grades are
+  shown rounded to four decimals.
+- An exception is refused for a blend that's within its limits, and an empty trial can't commit.
+- An exception waives only the limits, and never reach or another shipment's claim.
+- A shipment is committed once. Other trials for it can then only `ABORT`.
+- Two trials can both commit from one layer, if it has enough and each still gets just what it tried.
+  A kilogram's difference in how a face cut rounds is enough to make a trial stale.
+- `UNDO`, `ROLLBACK`, `SAVEPOINT` and `TRIAL` work on a stale trial, and show its ore as it was tried.
+- `ROLLBACK` keeps its savepoint. A savepoint goes when a cut before it does, and setting one again
+  moves it.
+- `RANK` offers no cut that would pass the aimed tonnage, though `CUT` allows one. Ties in miss go to
+  the smaller sum of all the grades' misses, then the larger cut, then pile, station, and top before face.
+- A deposit's spare kilograms go to its last stations, and each station has to get at least one.
+- A deposit's four percentages can't add up to more than 100.
+- A grade's limits need `low < aim < high`, except that `low` and `aim` may both be 0. Tonnage limits
+  may be equal.
+- Names are 1 to 32 of `a-z`, `0-9`, `-` and `_`, and commands are upper case.

@@ -1,4 +1,109 @@
 # Ore Stockpile Reclaim Trials
 
-A TCP server that models stockpiles as layered cells, and lets controllers try digging sequences for
-a shipment before they commit.
+A TCP server that models iron ore stockpiles as layered cells. Controllers record deposits, try
+digging sequences for a shipment, see the blend as it builds, and commit the one that they like.
+
+## Running it
+    stet build
+    export TOKEN=$(python3 -c 'import secrets; print(secrets.token_hex(16))')
+    CONTROLLERS="ann:$TOKEN" tmp/main --listen 127.0.0.1:7400 --data data
+
+`CONTROLLERS` lists `name:token` pairs, with commas between them. The protocol is plain text with no
+encryption, so use a trusted network or a tunnel. Connect with any line client, such as
+`nc 127.0.0.1 7400`. Here `>` marks what you type, with your token in place of `$TOKEN`:
+
+    > LOGIN $TOKEN
+    OK ann
+    > PILE north 3
+    OK
+    > DEPOSIT 1 north 1 3 3000 fe=60 sio2=6 al2o3=3 p=0.1
+    OK
+    > DEPOSIT 2 north 1 2 2000 fe=64 sio2=2 al2o3=1 p=0.06
+    OK
+    > ORDER cape tonnes=950/1000/1050 fe=61.5/62/63 sio2=0/4/4.5
+    OK
+    > BEGIN cape
+    OK
+    > CUT face north 2 500
+    ERR buried there is ore on both sides of station 2
+    > CUT top north 2 500
+    OK cuts=1 tonnes=500.000 fe=64.0000 sio2=2.0000 al2o3=1.0000 p=0.0600 breaches=tonnes-low,fe-high
+    > SAVEPOINT half
+    OK cuts=1 tonnes=500.000 fe=64.0000 sio2=2.0000 al2o3=1.0000 p=0.0600 breaches=tonnes-low,fe-high
+    > CUT top north 1 500
+    OK cuts=2 tonnes=1000.000 fe=64.0000 sio2=2.0000 al2o3=1.0000 p=0.0600 breaches=fe-high
+    > COMMIT
+    ERR limits fe-high needs COMMIT EXCEPT reason
+    > ROLLBACK half
+    OK cuts=1 tonnes=500.000 fe=64.0000 sio2=2.0000 al2o3=1.0000 p=0.0600 breaches=tonnes-low,fe-high
+    > RANK 500 3
+    LIST 3
+    top north 3 500.000 miss=0.00 tonnes=1000.000 fe=62.0000 sio2=4.0000 al2o3=2.0000 p=0.0800 breaches=none
+    face north 3 500.000 miss=0.00 tonnes=1000.000 fe=62.0000 sio2=4.0000 al2o3=2.0000 p=0.0800 breaches=none
+    face north 1 500.000 miss=100.00 tonnes=1000.000 fe=63.0000 sio2=3.0000 al2o3=1.5000 p=0.0700 breaches=none
+    > CUT face north 3 500
+    OK cuts=2 tonnes=1000.000 fe=62.0000 sio2=4.0000 al2o3=2.0000 p=0.0800 breaches=none
+    > COMMIT
+    OK cuts=2 tonnes=1000.000 fe=62.0000 sio2=4.0000 al2o3=2.0000 p=0.0800 breaches=none
+    > PILES
+    LIST 1
+    north stations=3 deposited=5000.000 remaining=4000.000 reclaimed=1000.000
+
+## The model
+A pile is a row of numbered *stations*. A deposit is a numbered *lot*, which adds a layer to each
+station that it covers. A **top** cut digs down at any station, a layer at a time. A **face** cut
+takes the same fraction of every layer, and only reaches a station with no ore on one side of it.
+
+A *trial* belongs to one connection and reserves nothing. If another controller's deposit or commit
+changes what its cuts would take, it's *stale*, and can't go on until you `REFRESH` it or go back.
+
+A blend's *miss* is how far its worst grade is from the aim, as a percentage of the way to that
+grade's limit. So 0 is on the aim, and over 100 is out of limits.
+
+## The protocol
+A request is one line of words. The reply is `OK …`, or `LIST n` and then n lines, or
+`ERR code explanation`. src/refusal.stet lists the codes for a refused request, which changes
+nothing. If the disk fails, the code is `down` (nothing was saved) or `unsure`. A write can't take
+effect twice, so it's safe to send one again after `unsure` or a lost reply.
+
+| Command | What it does |
+|-|-|
+| `LOGIN token` | Has to be the first line |
+| `PILE name stations` | Adds an empty pile |
+| `DEPOSIT lot pile first last tonnes fe=% sio2=% al2o3=% p=%` | Spreads a lot evenly over stations `first` through `last` |
+| `ORDER shipment tonnes=low/aim/high fe=low/aim/high …` | Adds a shipment, with limits on one or more of the four analytes |
+| `BEGIN shipment`, `ABORT` | Starts or drops a trial |
+| `CUT top\|face pile station tonnes` | Tries a cut, and gives the running blend |
+| `BLEND`, `TRIAL` | The running blend, or the cuts so far |
+| `RANK tonnes [count]` | The best 10 (or `count`) reachable cuts of up to that size, by least miss. A line's first four words are what `CUT` takes |
+| `SAVEPOINT name`, `ROLLBACK name`, `UNDO` | Marks a place, returns to it, or takes back one cut |
+| `REFRESH` | Tries the cuts afresh, and drops them from the first that can't be made |
+| `COMMIT [EXCEPT reason]` | Takes the ore for good. A blend outside its limits needs the reason |
+| `PILES`, `LOT lot` | Each pile's committed totals, or one deposit's record |
+| `STATIONS pile`, `LAYERS pile station` | What's there, with your trial's cuts made. The top layer is first |
+| `SHIPMENTS [after]`, `SHIPMENT shipment` | Each one's status, 100 at a time, or one's limits, blend and exception |
+| `CUTS shipment`, `SOURCES shipment cut` | A committed shipment's cuts, or the lots that one of them took |
+
+Tonnes and percentages have up to three decimals. There can be 100 piles of 100 stations, 250 layers
+at a station, and 1,000 cuts and 1,000 savepoints in a trial. A lot, a cut or an order can be ten
+million tonnes, and a line 1,024 bytes. Every record is saved on disk and also kept in memory.
+
+## What's proved
+These rest on the store library's own word for its tables.
+- At every station, tonnes deposited equal tonnes remaining plus tonnes reclaimed. Every saved change
+  moves the stations' totals by just what its lots and shipments weigh.
+- A cut succeeds exactly when its station is in the pile, is in reach and holds enough. A face cut
+  needs one side clear of ore, and a top cut leaves everything under the new surface untouched.
+- Whatever a cut takes of a lot is gone from its station, and no other station changes.
+- A blend is the weighted sum of its cuts' ore. No shipment holds a blend outside its limits without
+  an exception, and an open shipment accepts any blend that's within them.
+- A shipment's limits, a lot's record and a committed shipment never change.
+- A blend's miss is over 100 exactly when one of its grades is out of limits.
+
+**Checked on every save:** each cell loses exactly what shipments claim from it, so no two claim the
+same ore. A change that breaks this isn't saved.
+
+**Only tested:** the order and completeness of the ranking, spreading a deposit, a face cut's
+proportions, noticing a stale trial, savepoints, parsing, replies and sign-in. Most of those are
+compared with a kilogram-by-kilogram model. Simulated races, crashes and disk faults test that a
+confirmed write is kept and none is half done, and test/run.py tries the built server at its limits.
