@@ -89,6 +89,7 @@ pub fn Stack.dig(edit self, method: Method, tonnes: Amount) -> List<Cell> {
       held(taken, lot, grade) + held(left, lot, grade) == held(@layers[..at], lot, grade)
     }
 
+    // A top cut keeps whole layers until the new surface, and nothing above it.
     invariant if method is :top { is_dug_from_top(@layers, left) }
     invariant if method is :top and below <= total - tonnes.units { left == @layers[..at] }
 
