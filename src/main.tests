@@ -55,13 +55,25 @@ test "a typing mistake doesn't cost a controller their trial" {
     begin_rival_trials("cape", "dock")
     expect send("ann", "PILE north") == "ERR bad usage: PILE name stations"
     expect send("ann", each("COMIT", "commit", "")) == "ERR unknown that isn't a command"
+    expect send("ann", "COMMIT EXCEPT {"why ".repeat(500)}")
+      == "ERR bad a line has at most 1024 bytes"
     expect send("ann", "BLEND").starts_with("OK cuts=2 ")
   })
 }
 
-test "a line that's too long closes the connection" {
+test "a dropped connection commits nothing, even if its last line was cut short" {
   with_server(() => {
-    reply = write_bytes("ann", "PILE {"n".repeat(2_000)} 4\n", 1s)
+    begin_rival_trials("cape", "dock")
+    _ = write_bytes("ann", "COMMIT", 1s)
+    scenarios.close("ann")
+    expect send("bo", "PILES") == untouched
+    expect send("bo", "COMMIT").starts_with("OK ")
+  })
+}
+
+test "a first line that's too long closes the connection" {
+  with_server(() => {
+    reply = write_bytes("eve", "LOGIN {"n".repeat(2_000)}\n", 1s)
     expect reply.bytes() == "ERR bad a line has at most 1024 bytes\n"
     expect reply.is_closed()
   })

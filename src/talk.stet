@@ -14,6 +14,7 @@ import ./signature { Signature }
 import ./state { database }
 
 const max_line_size = 1_024
+const line_too_long = "ERR bad a line has at most {max_line_size} bytes\n"
 
 pub const options: listener.Options = listener.Options {
   idle_timeout: 1h,
@@ -36,7 +37,12 @@ pub fn handle_connection(edit connection: listener.Connection, controllers: conf
   connection.send("OK {controller}\n")
   var session = Session.new()
   loop {
-    line = next_line(edit connection)
+    line = next_line(edit connection) catch :too_long {
+      connection.skip_line()
+      connection.send(line_too_long)
+      continue
+    }
+
     reply = respond(edit session, line, controller) catch e {
       match e {
         Refusal(refused) => refused.reply()
@@ -67,7 +73,7 @@ fn sign_in(socket: net.Conn, line: [u8], controllers: config.Tokens) -> Text {
 pub fn send_goodbye(socket: net.Conn, reason: listener.EndReason) {
   match reason {
     :full => _ = Net.write(socket, "ERR full the server has too many connections\n")
-    :too_long => _ = Net.write(socket, "ERR bad a line has at most {max_line_size} bytes\n")
+    :too_long => _ = Net.write(socket, line_too_long)
     :draining | :idle | :stopped(_) | :closed | :aborted => {}
   }
 }
