@@ -57,6 +57,57 @@ pub spec fn is_dug_from_top(was: [Cell], left: [Cell]) -> Bool {
   }
 }
 
+pub spec fn kilograms_in(cells: [Cell]) -> Int { cells.sum(cell => cell.tonnes.units) }
+
+// The kilograms that one of a station's layers gives to a cut of `wanted` kilograms.
+spec fn share_of(layers: [Cell], at: Int, method: Method, wanted: Int) -> Int {
+  total = kilograms_in(layers)
+  if not (0 <= at < layers.size and 0 < wanted <= total) { return 0 }
+  below = kilograms_in(layers[..at])
+  weight = layers[at].tonnes.units
+  match method {
+    :top => min(max(wanted - (total - below - weight), 0), weight)
+    :face => (below + weight) * wanted / total - below * wanted / total
+  }
+}
+
+// That much of a layer, with its lot and grade. A part that weighs nothing is left out.
+spec fn part_of(layer: Cell, kilograms: Int) -> [Cell] {
+  if not 0 < kilograms <= layer.tonnes.units { return [] }
+  [Cell { ..layer, tonnes: Tonnes.units(kilograms) }]
+}
+
+// What a cut takes: each layer's share, in the order that the layers lay.
+pub spec fn taken_from(layers: [Cell], method: Method, wanted: Int) -> [Cell] {
+  opaque
+  range_list(0, layers.size)
+    .flat_map(at => part_of(layers[at], share_of(layers, at, method, wanted)))
+}
+
+// What a cut leaves: the rest of each layer, in the same order.
+pub spec fn left_of(layers: [Cell], method: Method, wanted: Int) -> [Cell] {
+  opaque
+  range_list(0, layers.size).flat_map(at => {
+    part_of(layers[at], layers[at].tonnes.units - share_of(layers, at, method, wanted))
+  })
+}
+
+// A face cut can't pick out the good ore: each layer's share is within a kilogram of its fraction.
+pub proof fn face_cut_is_even(layers: [Cell], at: Int, wanted: Int) {
+  require 0 <= at < layers.size, 0 < wanted <= kilograms_in(layers)
+
+  spec total = kilograms_in(layers)
+  claim -total
+    < share_of(layers, at, :face, wanted) * total - layers[at].tonnes.units * wanted
+    < total
+}
+
+// A top cut can't tunnel: it takes nothing from a layer unless it takes all of each layer above.
+pub proof fn top_cut_never_tunnels(layers: [Cell], lower: Int, upper: Int, wanted: Int) {
+  require 0 <= lower < upper < layers.size, share_of(layers, lower, :top, wanted) > 0
+  claim share_of(layers, upper, :top, wanted) == layers[upper].tonnes.units
+}
+
 // Removes ore and returns it, from the ground up.
 pub fn Stack.dig(edit self, method: Method, tonnes: Amount) -> List<Cell> {
   claim succeeds == (tonnes <= old @remaining())
@@ -74,6 +125,10 @@ pub fn Stack.dig(edit self, method: Method, tonnes: Amount) -> List<Cell> {
 
   claim if succeeds and method is :top { is_dug_from_top(old @layers, @layers) }
 
+  // Each layer gives just its share, and keeps its lot, its grade and its place in the order.
+  claim if succeeds { result == taken_from(old @layers, method, tonnes.units) }
+  claim if succeeds { @layers == left_of(old @layers, method, tonnes.units) }
+
   if tonnes > @remaining() {
     fail Refusal(:short, "the station holds only {@remaining()} tonnes")
   }
@@ -89,11 +144,18 @@ pub fn Stack.dig(edit self, method: Method, tonnes: Amount) -> List<Cell> {
       held(taken, lot, grade) + held(left, lot, grade) == held(@layers[..at], lot, grade)
     }
 
+    invariant taken == range_list(0, at)
+      .flat_map(i => part_of(@layers[i], share_of(@layers, i, method, tonnes.units)))
+    invariant left == range_list(0, at).flat_map(i => {
+      part_of(@layers[i], @layers[i].tonnes.units - share_of(@layers, i, method, tonnes.units))
+    })
+
     // A top cut keeps whole layers until the new surface, and nothing above it.
     invariant if method is :top { is_dug_from_top(@layers, left) }
     invariant if method is :top and below <= total - tonnes.units { left == @layers[..at] }
 
     share = Tonnes.units(layer_share(below, cell.tonnes.units, method, tonnes.units, total))
+    prove share.units == share_of(@layers, at, method, tonnes.units)
     if share > 0 { taken.push(Cell { ..cell, tonnes: share }) }
     if share < cell.tonnes { left.push(Cell { ..cell, tonnes: cell.tonnes - share }) }
     below += cell.tonnes.units

@@ -2,7 +2,10 @@
 import server/store
 import ./ore { Cell, Grade }
 import ./refusal { Refusal }
-import ./stack { held, is_dug_from_top, kilograms_deposited, kilograms_reclaimed, Method, Stack }
+import ./stack {
+  held, is_dug_from_top, kilograms_deposited, kilograms_reclaimed, left_of, Method, Stack,
+  taken_from,
+}
 import ./units { Amount, LotId, Name, Station, Tonnes }
 
 pub const max_piles = 100
@@ -139,6 +142,12 @@ pub fn Yard.dig(edit self, cut: Cut) -> List<Cell> {
 
   claim if succeeds and cut.method is :top {
     is_dug_from_top(was, @layers_at(cut.pile, cut.station))
+  }
+
+  // Each layer gives just its share, and what's left lies in the same order.
+  claim if succeeds { result == taken_from(was, cut.method, cut.tonnes.units) }
+  claim if succeeds {
+    @layers_at(cut.pile, cut.station) == left_of(was, cut.method, cut.tonnes.units)
   }
 
   var stack = @stack(cut.pile, cut.station)
