@@ -3,6 +3,7 @@
 // changes.
 import ./ore { Blend, Cell }
 import ./refusal { Refusal }
+import ./sequence { can_be_dug, can_follow, is_left_by, ore_for }
 import ./units { Name }
 import ./yard { Cut, Yard }
 
@@ -43,7 +44,14 @@ pub fn blend_of(steps: [Step]) -> Blend {
 pub fn replay(edit yard: Yard, steps: [Step]) {
   claim if succeeds { yard.has_moved(old yard, 0, kilograms(steps)) }
 
+  // No cut is out of reach when its turn comes, and the yard gives up just the cells that were
+  // tried.
+  claim succeeds == can_be_dug(old yard, steps)
+  claim if succeeds { is_left_by(yard, old yard, steps) }
+
   for at, step in steps {
+    invariant can_be_dug(old yard, steps[..at])
+    invariant is_left_by(yard, old yard, steps[..at])
     invariant yard.has_moved(old yard, 0, kilograms(steps[..at]))
 
     cells = yard.dig(step.cut) catch refused {
@@ -58,6 +66,9 @@ pub fn replay(edit yard: Yard, steps: [Step]) {
 
 // Returns the yard as this trial would leave it.
 pub fn Trial.preview(self, yard: Yard) -> Yard {
+  claim succeeds == can_be_dug(yard, @steps)
+  claim if succeeds { is_left_by(result, yard, @steps) }
+
   var draft = copy yard
   replay(edit draft, @steps)
   draft
@@ -68,6 +79,17 @@ pub fn Trial.check_room(self) {
 }
 
 pub fn Trial.try_cut(edit self, yard: Yard, cut: Cut) {
+  claim succeeds
+    == (old @steps.size < max_cuts
+      and can_be_dug(yard, old @steps)
+      and can_follow(yard, old @steps, cut))
+  claim if succeeds {
+    @steps.last() is some(step)
+      and @steps == old @steps + [step]
+      and step.cut == cut
+      and can_be_dug(yard, @steps)
+  }
+
   claim if fails { identical(self, old self) }
 
   @check_room()
@@ -82,6 +104,7 @@ pub fn Trial.try_cut(edit self, yard: Yard, cut: Cut) {
 // A name that's already in use is moved here.
 pub fn Trial.set_savepoint(edit self, name: Name) {
   claim if succeeds { @savepoints.get(name) == @steps.size }
+  claim @steps == old @steps
 
   if @savepoints.size >= max_savepoints and not @savepoints.has(name) {
     fail Refusal(:full, "a trial has at most {max_savepoints} savepoints")
@@ -99,6 +122,9 @@ pub fn Trial.roll_back(edit self, name: Name) {
 }
 
 pub fn Trial.undo(edit self) {
+  claim succeeds == (old @steps.size > 0)
+  claim if succeeds { @steps == (old @steps)[..old @steps.size - 1] }
+
   if @steps.is_empty() { fail Refusal(:missing, "there is no cut to undo") }
   @keep_first(@steps.size - 1)
 }
@@ -106,9 +132,16 @@ pub fn Trial.undo(edit self) {
 // Tries the cuts afresh on the yard as it now is. The first that can't be made is dropped, with all
 // that follow it. Returns how many were dropped.
 pub fn Trial.refresh(edit self, yard: Yard) -> Size {
+  claim can_be_dug(yard, @steps) and @steps.size + result == old @steps.size
+  claim every at in 0..@steps.size { @steps[at].cut == (old @steps)[at].cut }
+  claim if result > 0 { not can_follow(yard, @steps, (old @steps)[@steps.size].cut) }
+
   var draft = copy yard
   tried = @steps.size
   for at in 0..tried {
+    invariant can_be_dug(yard, @steps[..at]) and is_left_by(draft, yard, @steps[..at])
+    invariant every i in 0..tried { @steps[i].cut == (old @steps)[i].cut }
+
     // allow(lost-edit): the cuts are only being tried
     @steps[at].cells = draft.dig(@steps[at].cut) catch _ {
       @keep_first(at)

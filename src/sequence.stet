@@ -1,0 +1,50 @@
+// What it means to make a sequence of cuts on a yard. Only claims use this.
+import ./ore { Cell }
+import ./stack { kilograms_in, left_of, taken_from }
+import ./trial { Step }
+import ./units { max_stations, Name }
+import ./yard { Cut, Yard }
+
+// What lies at a station once these cuts are made.
+pub spec fn layers_after(yard: Yard, steps: [Step], pile: Name, station: Int) -> [Cell] {
+  last = steps.last() else return yard.layers_at(pile, station)
+  was = layers_after(yard, steps[..steps.size - 1], pile, station)
+  if last.cut.pile != pile or last.cut.station != station { return was }
+  left_of(was, last.cut.method, last.cut.tonnes.units)
+}
+
+// Whether the earlier cuts leave no ore between this one and an end of its pile.
+spec fn has_open_face(yard: Yard, earlier: [Step], cut: Cut) -> Bool {
+  (every other in 1..cut.station { layers_after(yard, earlier, cut.pile, other).size == 0 })
+    or every other in cut.station + 1..max_stations + 1 {
+      layers_after(yard, earlier, cut.pile, other).size == 0
+    }
+}
+
+// Whether a cut's station is in its pile, is in reach and holds enough, after the earlier cuts.
+pub spec fn can_follow(yard: Yard, earlier: [Step], cut: Cut) -> Bool {
+  yard.piles.row(cut.pile) is some(pile)
+    and cut.station <= pile.length
+    and (cut.method is :top or has_open_face(yard, earlier, cut))
+    and cut.tonnes.units <= kilograms_in(layers_after(yard, earlier, cut.pile, cut.station))
+}
+
+// The ore that a cut takes, after the earlier cuts.
+pub spec fn ore_for(yard: Yard, earlier: [Step], cut: Cut) -> [Cell] {
+  taken_from(layers_after(yard, earlier, cut.pile, cut.station), cut.method, cut.tonnes.units)
+}
+
+// Whether each cut can be made in its turn, and takes the very cells that its step has.
+pub spec fn can_be_dug(yard: Yard, steps: [Step]) -> Bool {
+  every at in 0..steps.size {
+    can_follow(yard, steps[..at], steps[at].cut)
+      and steps[at].cells == ore_for(yard, steps[..at], steps[at].cut)
+  }
+}
+
+// Whether `now` is `was` with these cuts made, and no other change to its piles or its ore.
+pub spec fn is_left_by(now: Yard, was: Yard, steps: [Step]) -> Bool {
+  identical(now.piles, was.piles) and every pile: Name, station: Int {
+    now.layers_at(pile, station) == layers_after(was, steps, pile, station)
+  }
+}
