@@ -1,8 +1,10 @@
 // The saved records, and the rules that every change to them has to follow.
 import server/saved_state
 import server/store
+import ./ledger
 import ./ore { Cell }
 import ./refusal { Refusal }
+import ./sequence
 import ./shipment { Load, Reason, Shipment }
 import ./signature { Signature }
 import ./stack { kilograms_deposited, kilograms_reclaimed }
@@ -61,6 +63,15 @@ pub State is saved_state.Stored {
     proved require limits_are_final
 
     tx.guard_rule("a cell loses exactly what shipments claim from it", cells_balance(before, after))
+
+    // These are only proved, and never run. A test that breaks a rule on purpose skips them.
+    if not tx.skips_proof {
+      proved require ledger.lots_are_laid(before, after)
+      proved require ledger.other_ore_stays(before, after)
+      proved require if ledger.has_no_stray_cuts(before) {
+        ledger.has_no_stray_cuts(after) and ledger.commits_are_dug(before, after)
+      }
+    }
   }
 }
 
@@ -103,6 +114,9 @@ pub fn State.new() -> State { State {} }
 
 // A lot's number can't be used twice, so it's safe to repeat a deposit whose reply was lost.
 pub fn State.record_deposit(edit self, deposit: Deposit, signature: Signature) {
+  claim succeeds == ((old @lots).row(deposit.lot) is none and (old @yard).has_room_for(deposit))
+  claim if succeeds { @lots.row(deposit.lot) == Lot { deposit, signature } }
+
   if @lots.has(deposit.lot) {
     fail Refusal(:exists, "there is already a lot {deposit.lot}")
   }
@@ -135,6 +149,18 @@ pub fn State.commit(
       and saved.load == Load { blend: trial.blend_of(steps), exception, signature }
   }
 
+  claim if succeeds and ledger.has_no_stray_cuts(old self) {
+    ledger.has_shipped(old self, self, name, steps)
+  }
+
+  // An open shipment takes any cuts that can still be dug, with an exception just if they need one.
+  claim succeeds
+    == ((old @shipments).row(name) is some(order)
+      and order.load is none
+      and sequence.can_be_dug(old @yard, steps)
+      and trial.blend_of(steps).tonnes > 0
+      and order.target.is_met_by(trial.blend_of(steps)) == (exception is none))
+
   var shipment = @shipment(name)
   shipment.check_open()
   trial.replay(edit @yard, steps)
@@ -144,6 +170,15 @@ pub fn State.commit(
     invariant @steps.has_same_origin(old @steps)
     invariant every key: (Name, Int) {
       if (old @steps).row(key) is some(kept) { @steps.row(key) == kept }
+    }
+
+    invariant every other: Name, number: Int {
+      @steps.row((other, number))
+        == if other == name and 1 <= number <= at {
+          steps[number - 1]
+        } else {
+          (old @steps).row((other, number))
+        }
     }
 
     @steps.insert((name, at + 1), step)
