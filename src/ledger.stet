@@ -1,10 +1,62 @@
 // How the saved records have to agree with each other, and with the ore in the yard. Only claims
 // use this, and `State.rules` has it proved of every change.
-import ./ore { Analyte, Blend }
+import server/store
+import ./ore { Analyte, Blend, Grade }
 import ./sequence { can_be_dug, is_left_by }
+import ./stack { held }
 import ./state { State }
 import ./trial { Step }
 import ./units { LotId, Name }
+import ./yard { Yard }
+
+// ## Each lot's ore
+
+// Where some ore was laid, and what it is. Layers never move, so this is the same for all its life.
+pub data Origin { pile: Name, station: Int, lot: LotId, grade: Grade }
+
+// The kilograms of it that its lot's record says were laid.
+spec fn laid(state: State, origin: Origin) -> Int {
+  deposit = state.lots.row(origin.lot)?.deposit else return 0
+  if deposit.grade == origin.grade { deposit.share_at(origin.pile, origin.station) } else { 0 }
+}
+
+pub spec fn lying(yard: Yard, origin: Origin) -> Int {
+  held(yard.layers_at(origin.pile, origin.station), origin.lot, origin.grade)
+}
+
+pub spec fn claimed_by(step: Step, origin: Origin) -> Int {
+  if step.cut.pile != origin.pile or step.cut.station != origin.station { return 0 }
+  held(step.cells, origin.lot, origin.grade)
+}
+
+// The kilograms of it in all the saved cuts of all the shipments.
+pub spec fn claimed(cuts: store.Table<(Name, Int), Step>, origin: Origin) -> Int {
+  cuts.sum(step => claimed_by(step, origin))
+}
+
+// Each kilogram that was laid is still lying there, or else is claimed by one cut.
+pub spec fn balances(state: State) -> Bool {
+  every origin: Origin {
+    lying(state.yard, origin) + claimed(state.steps, origin) == laid(state, origin)
+  }
+}
+
+pub proof fn new_state_balances() { claim balances(State.new()) }
+
+// All the shipments together never claim more of a lot's ore at a station than was laid there.
+pub proof fn no_ore_is_claimed_twice(state: State, origin: Origin) {
+  require balances(state)
+  claim claimed(state.steps, origin) <= laid(state, origin)
+}
+
+// Nor do any two saved cuts, even counting what's still there to be dug.
+pub proof fn two_cuts_never_overlap(state: State, origin: Origin, a: (Name, Int), b: (Name, Int)) {
+  require balances(state), a != b
+  claim if state.steps.row(a) is some(one) and state.steps.row(b) is some(other) {
+    claimed_by(one, origin) + claimed_by(other, origin) + lying(state.yard, origin)
+      <= laid(state, origin)
+  }
+}
 
 // ## A shipment and its cuts
 

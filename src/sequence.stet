@@ -2,7 +2,7 @@
 import ./ore { Cell }
 import ./stack { kilograms_in, left_of, taken_from }
 import ./trial { Step }
-import ./units { max_stations, Name }
+import ./units { max_stations, Name, Station }
 import ./yard { Cut, Yard }
 
 // What lies at a station once these cuts are made.
@@ -47,4 +47,22 @@ pub spec fn is_left_by(now: Yard, was: Yard, steps: [Step]) -> Bool {
   identical(now.piles, was.piles) and every pile: Name, station: Int {
     now.layers_at(pile, station) == layers_after(was, steps, pile, station)
   }
+}
+
+// No sequence has a face cut at a station that, when its turn comes, has ore on both sides.
+pub proof fn buried_face_is_never_cut(
+  yard: Yard,
+  steps: [Step],
+  at: Int,
+  near: Station,
+  far: Station,
+) {
+  require can_be_dug(yard, steps), 0 <= at < steps.size
+
+  spec cut = steps[at].cut
+
+  require cut.method is :face, near < cut.station < far
+
+  claim layers_after(yard, steps[..at], cut.pile, near).size == 0
+    or layers_after(yard, steps[..at], cut.pile, far).size == 0
 }

@@ -66,6 +66,7 @@ pub State is saved_state.Stored {
 
     // These are only proved, and never run. A test that breaks a rule on purpose skips them.
     if not tx.skips_proof {
+      proved require if ledger.balances(before) { ledger.balances(after) }
       proved require ledger.lots_are_laid(before, after)
       proved require ledger.other_ore_stays(before, after)
       proved require if ledger.has_no_stray_cuts(before) {
@@ -116,6 +117,7 @@ pub fn State.new() -> State { State {} }
 pub fn State.record_deposit(edit self, deposit: Deposit, signature: Signature) {
   claim succeeds == ((old @lots).row(deposit.lot) is none and (old @yard).has_room_for(deposit))
   claim if succeeds { @lots.row(deposit.lot) == Lot { deposit, signature } }
+  claim if succeeds and ledger.balances(old self) { ledger.balances(self) }
 
   if @lots.has(deposit.lot) {
     fail Refusal(:exists, "there is already a lot {deposit.lot}")
@@ -153,6 +155,8 @@ pub fn State.commit(
     ledger.has_shipped(old self, self, name, steps)
   }
 
+  claim if succeeds and ledger.balances(old self) { ledger.balances(self) }
+
   // An open shipment takes any cuts that can still be dug, with an exception just if they need one.
   claim succeeds
     == ((old @shipments).row(name) is some(order)
@@ -179,6 +183,12 @@ pub fn State.commit(
         } else {
           (old @steps).row((other, number))
         }
+    }
+
+    invariant every origin: ledger.Origin {
+      ledger.claimed(@steps, origin)
+        == ledger.claimed(old @steps, origin)
+          + steps[..at].sum(each => ledger.claimed_by(each, origin))
     }
 
     @steps.insert((name, at + 1), step)

@@ -1,6 +1,7 @@
 // A sequence of cuts that a controller is trying for a shipment. A trial reserves nothing. Its cuts
 // are made again on a copy of the yard whenever it's used, so it notices other controllers'
 // changes.
+import ./ledger { claimed_by, lying, Origin }
 import ./ore { Blend, Cell }
 import ./refusal { Refusal }
 import ./sequence { can_be_dug, can_follow, is_left_by, ore_for }
@@ -48,8 +49,18 @@ pub fn replay(edit yard: Yard, steps: [Step]) {
   // tried.
   claim succeeds == can_be_dug(old yard, steps)
   claim if succeeds { is_left_by(yard, old yard, steps) }
+  claim if succeeds {
+    every origin: Origin {
+      lying(yard, origin) + steps.sum(step => claimed_by(step, origin)) == lying(old yard, origin)
+    }
+  }
 
   for at, step in steps {
+    invariant every origin: Origin {
+      lying(yard, origin) + steps[..at].sum(each => claimed_by(each, origin))
+        == lying(old yard, origin)
+    }
+
     invariant can_be_dug(old yard, steps[..at])
     invariant is_left_by(yard, old yard, steps[..at])
     invariant yard.has_moved(old yard, 0, kilograms(steps[..at]))
