@@ -2,7 +2,7 @@
 import server/saved_state
 import server/store
 import ./ledger
-import ./ore { Cell }
+import ./ore { Cell, Grade }
 import ./refusal { Refusal }
 import ./sequence
 import ./shipment { Load, Reason, Shipment }
@@ -62,7 +62,10 @@ pub State is saved_state.Stored {
     )
     proved require limits_are_final
 
-    tx.guard_rule("a cell loses exactly what shipments claim from it", cells_balance(before, after))
+    tx.guard_rule(
+      "a cell gains what its lot lays, and loses what shipments claim",
+      cells_balance(before, after),
+    )
 
     // These are only proved, and never run. A test that breaks a rule on purpose skips them.
     if not tx.skips_proof {
@@ -76,38 +79,48 @@ pub State is saved_state.Stored {
   }
 }
 
-// Whether each cell went down by what the new cuts claim of it. A new lot's cells have no earlier
-// weight, so the rule on totals covers those.
+// Kilograms of each lot and grade, at each station.
+type Tally = Map<(Name, Int), Map<(LotId, Grade), Int>>
+
+// Whether each cell went up by what a new lot lays there, and down by what the new cuts claim of
+// it.
 fn cells_balance(before: State, after: State) -> Bool {
-  var unexplained = Map<(Name, Int, LotId), Int>()
-  _ = after.yard.stacks.all_changes(before.yard.stacks, ((pile, station), was, now) => {
-    if was is some(stack) { tally(edit unexplained, pile, station, stack.layers, -1) }
-    if now is some(stack) { tally(edit unexplained, pile, station, stack.layers, 1) }
+  var unexplained = Tally()
+  _ = after.yard.stacks.all_changes(before.yard.stacks, (place, was, now) => {
+    if was is some(stack) { tally(edit unexplained, place, stack.layers, -1) }
+    if now is some(stack) { tally(edit unexplained, place, stack.layers, 1) }
     true
   })
 
   _ = after.steps.all_changes(before.steps, (_, _, now) => {
     if now is some(step) {
-      tally(edit unexplained, step.cut.pile, step.cut.station, step.cells, 1)
+      tally(edit unexplained, (step.cut.pile, step.cut.station), step.cells, 1)
     }
 
     true
   })
 
-  unexplained.all(((_, _, lot), kilograms) => {
-    kilograms == 0 or (after.lots.has(lot) and not before.lots.has(lot))
+  _ = after.lots.all_changes(before.lots, (id, _, now) => {
+    if now is some(lot) { tally_lot(edit unexplained, id, lot.deposit) }
+    true
   })
+
+  unexplained.all((_, cells) => cells.all((_, kilograms) => kilograms == 0))
 }
 
-fn tally(
-  edit totals: Map<(Name, Int, LotId), Int>,
-  pile: Name,
-  station: Int,
-  cells: [Cell],
-  sign: Int,
-) {
+fn tally(edit totals: Tally, place: (Name, Int), cells: [Cell], sign: Int) {
+  edit station = totals.get_or_insert(place, Map())
   for cell in cells {
-    totals.get_or_insert((pile, station, cell.lot), 0) += sign * cell.tonnes.units
+    station.get_or_insert((cell.lot, cell.grade), 0) += sign * cell.tonnes.units
+  }
+}
+
+// This works out the shares in its own way, so that a slip in `Yard.deposit` isn't repeated here.
+fn tally_lot(edit totals: Tally, lot: LotId, deposit: Deposit) {
+  count = deposit.last - deposit.first + 1
+  for at in 0..count {
+    edit station = totals.get_or_insert((deposit.pile, deposit.first + at), Map())
+    station.get_or_insert((lot, deposit.grade), 0) -= (deposit.tonnes.units + at) / count
   }
 }
 

@@ -14,9 +14,11 @@ fn is_allowed(make_edit: fn(edit State) fails Refusal) -> Bool {
   site.keeps_rules(mine.state, after)
 }
 
-// Digs `whole_face` for cape, but records that the ore came from this station.
-fn ship_as_if_from(edit state: State, station: units.Station) {
-  cells = state.yard.dig(whole_face)
+// Digs `whole_face` for cape, but records that the ore came from this station, and had this much
+// more iron.
+fn ship_as_if_from(edit state: State, station: units.Station, extra_iron: units.Percent = 0) {
+  var cells = state.yard.dig(whole_face)
+  for edit cell in cells { cell.grade.fe += extra_iron }
   load = Load { blend: ore.mix(cells), exception: none, signature: signed }
   _ = state.shipments.update("cape", shipment => shipment.commit(load))
   state.steps.insert(("cape", 1), Step { cut: Cut { ..whole_face, station }, cells })
@@ -25,6 +27,36 @@ fn ship_as_if_from(edit state: State, station: units.Station) {
 test "a shipment can't claim ore that another has, even if the totals agree" {
   expect is_allowed(state => ship_as_if_from(edit state, 1))
   expect not is_allowed(state => ship_as_if_from(edit state, 3))
+}
+
+test "a shipment can't claim a better grade than it dug" {
+  expect not is_allowed(state => ship_as_if_from(edit state, 1, extra_iron: 0.001))
+}
+
+const third_lot = Deposit {
+  lot: LotId(3),
+  pile: "north",
+  first: 1,
+  last: 2,
+  tonnes: 10.001,
+  grade: ore.Grade { fe: 62, sio2: 4, al2o3: 2, p: 0.1 },
+}
+
+// Records `third_lot`, but lays these.
+fn lay_instead(edit state: State, deposits: [Deposit]) {
+  for deposit in deposits { state.yard.deposit(deposit) }
+  state.lots.insert(third_lot.lot, Lot { deposit: third_lot, signature: signed })
+}
+
+test "a new lot's ore has to match its record, even if the totals agree" {
+  expect is_allowed(state => lay_instead(edit state, [third_lot]))
+  wrong: List<Deposit> = each(
+    [Deposit { ..third_lot, first: 2, last: 3 }],
+    [Deposit { ..third_lot, last: 3 }],
+    [Deposit { ..third_lot, grade: ore.Grade { ..third_lot.grade, p: 0.099 } }],
+    [Deposit { ..third_lot, last: 1, tonnes: 5.001 }, Deposit { ..third_lot, first: 2, tonnes: 5 }],
+  )
+  expect not is_allowed(state => lay_instead(edit state, wrong))
 }
 
 test "ore can't vanish, or appear without a lot" {
