@@ -1,16 +1,22 @@
 // Compares the server with a plain model, in which a station is a list of single kilograms, while
-// two controllers work on one small pile. The model calls nothing of the server's.
+// two controllers work on two small piles. The model calls nothing of the server's.
 import ./site { Site }
 
+type Pile = north | south
 type Place = Int where 1 <= it <= 3
 type Kilograms = Int where 1 <= it <= 6
 type Iron = Int where 59 <= it <= 65
+type Level = Int where 0 <= it <= 3
 type Who = ann | bo
 type Mark = one | two
 
+data Assay { iron: Iron, silica: Level, alumina: Level, phosphorus: Level }
+data Dig { is_face: Bool, pile: Pile, station: Place, kilograms: Kilograms }
+
 type Action =
-  | deposit(station: Place, kilograms: Kilograms, iron: Iron)
-  | cut(is_face: Bool, station: Place, kilograms: Kilograms)
+  | deposit(pile: Pile, station: Place, kilograms: Kilograms, assay: Assay)
+  | spread(pile: Pile, first: Place, last: Place, kilograms: Kilograms, assay: Assay)
+  | cut(Dig)
   | follow_ranking(bite: Kilograms)
   | savepoint(Mark)
   | roll_back(Mark)
@@ -18,33 +24,84 @@ type Action =
   | refresh
   | commit(has_exception: Bool)
 
-data Grain { lot: Int, iron: Int }
-data Dig { is_face: Bool, station: Int, kilograms: Int }
-data Plan { digs: List<(Dig, List<Grain>)> = [], marks: Map<Text, Int> = Map() }
-data Model { pile: List<List<Grain>>, deposited: Int = 0, shipped: Int = 0 }
+// A grade has each of `analytes`, in thousandths of a percent.
+data Grain { lot: Int, grade: [Int; 4] }
+type Piles = List<List<List<Grain>>>
+data Plan { shipment: Text, digs: List<(Dig, List<Grain>)> = [], marks: Map<Text, Int> = Map() }
+data Model { piles: Piles, deposited: [Int; 2] = [0, 0], shipped: [Int; 2] = [0, 0] }
 
-// Every shipment has these limits.
-const limits = "tonnes=0.003/0.008/0.009 fe=61/62/64"
+const analytes: [Str] = ["fe", "sio2", "al2o3", "p"]
 
-fn is_within_limits(grains: [Grain]) -> Bool {
-  3 <= grains.size <= 9 and 61 * grains.size <= grains.sum(grain => grain.iron) <= 64 * grains.size
+fn Assay.grade(self) -> [Int; 4] {
+  [@iron * 1_000, (1 + 2 * @silica) * 1_000, @alumina * 700, @phosphorus * 40]
+}
+
+// Every shipment has these limits, and none on alumina.
+const limits = "tonnes=0.003/0.008/0.009 fe=61/62/64 sio2=2/3/6 p=0/0/0.1"
+
+data Band { analyte: Size, low: Int, aim: Int, high: Int }
+
+const bands: [Band] = [
+  Band { analyte: 0, low: 61_000, aim: 62_000, high: 64_000 },
+  Band { analyte: 1, low: 2_000, aim: 3_000, high: 6_000 },
+  Band { analyte: 3, low: 0, aim: 0, high: 100 },
+]
+
+fn breaches(grains: [Grain]) -> List<Text> {
+  var found = List<Text>()
+  if grains.size < 3 { found.push("tonnes-low") }
+  if grains.size > 9 { found.push("tonnes-high") }
+  for band in bands {
+    name = analytes[band.analyte]
+    if grains.sum(grain => grain.grade[band.analyte] - band.low) < 0 { found.push("{name}-low") }
+    if grains.sum(grain => grain.grade[band.analyte] - band.high) > 0 { found.push("{name}-high") }
+  }
+
+  found
 }
 
 // In hundredths of a percent.
-fn miss(grains: [Grain]) -> Int {
-  over = grains.sum(grain => grain.iron - 62)
-  if over > 0 {
-    (over * 5_000).ceil_div(grains.size)
-  } else {
-    (-over * 10_000).ceil_div(grains.size)
+fn miss(grains: [Grain], band: Band) -> Int {
+  over = grains.sum(grain => grain.grade[band.analyte] - band.aim)
+  limit = if over < 0 { band.low } else { band.high }
+  (over.abs() * 10_000).ceil_div((limit - band.aim).abs() * grains.size)
+}
+
+fn thousandths(count: Int) -> Text { "{count / 1_000}.{(count % 1_000).zero_pad(3)}" }
+
+// A grade is shown to four decimals, and a half goes to the even one.
+fn describe(grains: [Grain]) -> Text {
+  var text = "tonnes={thousandths(grains.size)}"
+  if grains.is_empty() { return text }
+  for at, name in analytes {
+    sum = grains.sum(grain => 10 * grain.grade[at])
+    var mean = sum / grains.size
+    if 2 * (sum % grains.size) + mean % 2 > grains.size { mean += 1 }
+    text.add(" {name}={mean / 10_000}.{(mean % 10_000).zero_pad(4)}")
   }
+
+  text
 }
 
-fn as_tonnes(kilograms: Int) -> Text { "{kilograms / 1_000}.{(kilograms % 1_000).zero_pad(3)}" }
-
-fn Dig.words(self) -> Text {
-  "{if @is_face { "face" } else { "top" }} north {@station} {as_tonnes(@kilograms)}"
+fn judge(grains: [Grain]) -> Text {
+  found = breaches(grains)
+  "{describe(grains)} breaches={if found.is_empty() { "none" } else { found.join(",") }}"
 }
+
+fn describe_layers(grains: [Grain]) -> List<Text> {
+  var lines = List<Text>()
+  for layer in grains.chunks_by(grain => grain.lot) {
+    lines.push("lot={layer[0].lot} {describe(layer)}")
+  }
+
+  lines.reversed()
+}
+
+fn Dig.place(self) -> Text {
+  "{if @is_face { "face" } else { "top" }} {@pile.name} {@station}"
+}
+
+fn Dig.words(self) -> Text { "{@place()} {thousandths(@kilograms)}" }
 
 fn Plan.grains(self) -> List<Grain> { @digs.flat_map(((_, grains)) => grains) }
 
@@ -56,7 +113,8 @@ fn Plan.keep(edit self, count: Int) {
 data Refused { code: Text }
 
 // A face cut takes kilograms that are evenly spaced up the face.
-fn dig(edit pile: List<List<Grain>>, cut: Dig) -> List<Grain> {
+fn dig(edit piles: Piles, cut: Dig) -> List<Grain> {
+  edit pile = piles[Int(cut.pile)]
   at = cut.station - 1
   has_ore_before = pile[..at].any(station => station.size > 0)
   has_ore_after = pile[at + 1..].any(station => station.size > 0)
@@ -78,49 +136,63 @@ fn dig(edit pile: List<List<Grain>>, cut: Dig) -> List<Grain> {
   taken
 }
 
-fn Model.after(self, plan: Plan) -> List<List<Grain>> {
-  var pile = copy @pile
+fn Model.after(self, plan: Plan) -> Piles {
+  var piles = copy @piles
   for (cut, grains) in plan.digs {
-    now = dig(edit pile, cut) catch _ { fail Refused { code: "stale" } }
+    now = dig(edit piles, cut) catch _ { fail Refused { code: "stale" } }
     if now != grains { fail Refused { code: "stale" } }
   }
 
-  pile
+  piles
 }
 
 fn Model.would_take(self, plan: Plan, cut: Dig) -> List<Grain> {
-  var pile = @after(plan)
+  var piles = @after(plan)
 
   // allow(lost-edit): the cut is only being tried
-  dig(edit pile, cut)
+  dig(edit piles, cut)
 }
 
-fn Model.ranking(self, plan: Plan, bite: Int) -> List<(Dig, Int)> {
-  var found = List<(Dig, Int)>()
-  for at, station in @after(plan) {
-    kilograms = min(min(bite, station.size), 8 - plan.grains().size)
-    if kilograms <= 0 { continue }
-    for is_face in [false, true] {
-      cut = Dig { is_face, station: at + 1, kilograms }
-      grains = @would_take(plan, cut) catch _ { continue }
-      found.push((cut, miss(plan.grains() + grains)))
+data Offer { cut: Dig, blend: List<Grain>, worst: Int, total: Int }
+
+fn Model.ranking(self, plan: Plan, bite: Kilograms) -> List<Offer> {
+  piles = @after(plan)
+  var found = List<Offer>()
+  for pile in Pile.all {
+    for at, station in piles[Int(pile)] {
+      kilograms = min(min(bite, station.size), 8 - plan.grains().size)
+      if kilograms <= 0 { continue }
+      for is_face in [false, true] {
+        cut = Dig { is_face, pile, station: at + 1, kilograms }
+        blend = plan.grains() + (@would_take(plan, cut) catch _ { continue })
+        misses = bands.map(band => miss(blend, band))
+        found.push(Offer { cut, blend, worst: misses.max() else never, total: misses.sum() })
+      }
     }
   }
 
-  found.sorted_by(((cut, missed)) => (missed, -cut.kilograms))
+  // The sort is stable, so ties stay in the order of pile, station, and top before face.
+  found.sorted_by(offer => (offer.worst, offer.total, -offer.cut.kilograms))
+}
+
+// The kilograms are dealt out one at a time, from the last station back to the first.
+fn Model.lay(edit self, pile: Pile, first: Place, last: Place, kilograms: Int, grain: Grain) {
+  if first > last or kilograms <= last - first { fail Refused { code: "bad" } }
+  for dealt in 0..kilograms {
+    @piles[Int(pile)][last - 1 - dealt % (last - first + 1)].push(grain)
+  }
+
+  @deposited[Int(pile)] += kilograms
 }
 
 // Takes an action in the model, and fails if the server should refuse it.
 fn Model.act(edit self, edit plan: Plan, action: Action, lot: Int) {
   match action {
-    :deposit(station, kilograms, iron) => {
-      @pile[station - 1].grow_by(kilograms, Grain { lot, iron })
-      @deposited += kilograms
-    }
-    :cut(is_face, station, kilograms) => {
-      cut = Dig { is_face, station, kilograms }
-      plan.digs.push((cut, @would_take(plan, cut)))
-    }
+    :deposit(pile, station, kilograms, assay) =>
+      @lay(pile, station, station, kilograms, Grain { lot, grade: assay.grade() })
+    :spread(pile, first, last, kilograms, assay) =>
+      @lay(pile, first, last, kilograms, Grain { lot, grade: assay.grade() })
+    :cut(cut) => plan.digs.push((cut, @would_take(plan, cut)))
     :follow_ranking(_) => _ = @after(plan)
     :savepoint(mark) => plan.marks[mark.name] = plan.digs.size
     :roll_back(mark) => plan.keep(plan.marks.get(mark.name) else fail Refused { code: "missing" })
@@ -129,7 +201,7 @@ fn Model.act(edit self, edit plan: Plan, action: Action, lot: Int) {
       plan.keep(plan.digs.size - 1)
     }
     :refresh => {
-      var fresh = Plan { marks: plan.marks }
+      var fresh = Plan { ..plan, digs: [] }
       for (cut, _) in plan.digs {
         fresh.digs.push((cut, @would_take(fresh, cut) catch _ { break }))
       }
@@ -138,24 +210,31 @@ fn Model.act(edit self, edit plan: Plan, action: Action, lot: Int) {
       plan = fresh
     }
     :commit(has_exception) => {
-      pile = @after(plan)
+      piles = @after(plan)
       grains = plan.grains()
       if grains.is_empty() { fail Refused { code: "empty" } }
-      if is_within_limits(grains) and has_exception { fail Refused { code: "needless" } }
-      if not is_within_limits(grains) and not has_exception { fail Refused { code: "limits" } }
-      @pile = pile
-      @shipped += grains.size
-      plan = Plan {}
+      if breaches(grains).is_empty() and has_exception { fail Refused { code: "needless" } }
+      if not breaches(grains).is_empty() and not has_exception { fail Refused { code: "limits" } }
+      @piles = piles
+      for (cut, _) in plan.digs { @shipped[Int(cut.pile)] += cut.kilograms }
     }
   }
 }
 
+fn deposit_words(kilograms: Int, assay: Assay) -> Text {
+  var text = thousandths(kilograms)
+  for at, name in analytes { text.add(" {name}={thousandths(assay.grade()[at])}") }
+  text
+}
+
 fn request_for(action: Action, lot: Int) -> Text {
   match action {
-    :deposit(station, kilograms, iron) =>
-      "DEPOSIT {lot} north {station} {station} {as_tonnes(kilograms)} fe={iron} sio2=0 al2o3=0 p=0"
-    :cut(is_face, station, kilograms) => "CUT {Dig { is_face, station, kilograms }.words()}"
-    :follow_ranking(bite) => "RANK {as_tonnes(bite)}"
+    :deposit(pile, station, kilograms, assay) =>
+      "DEPOSIT {lot} {pile.name} {station} {station} {deposit_words(kilograms, assay)}"
+    :spread(pile, first, last, kilograms, assay) =>
+      "DEPOSIT {lot} {pile.name} {first} {last} {deposit_words(kilograms, assay)}"
+    :cut(cut) => "CUT {cut.words()}"
+    :follow_ranking(bite) => "RANK {thousandths(bite)}"
     :savepoint(mark) => "SAVEPOINT {mark.name}"
     :roll_back(mark) => "ROLLBACK {mark.name}"
     :undo => "UNDO"
@@ -164,24 +243,44 @@ fn request_for(action: Action, lot: Int) -> Text {
   }
 }
 
-// Returns the first words of each line of a listing.
-fn columns(reply: Str, count: Size) -> List<Text> {
-  reply.lines()[1..].map(line => line.words().list()[..count].join(" "))
-}
+fn listed(reply: Str) -> List<Text> { reply.lines()[1..].map(line => copy line) }
 
-fn expect_same_pile(edit mine: Site, model: Model) {
-  for at, station in model.pile {
-    var layers = List<Text>()
-    for layer in station.chunks_by(grain => grain.lot) {
-      layers.push("lot={layer[0].lot} tonnes={as_tonnes(layer.size)}")
+fn expect_same_piles(edit mine: Site, model: Model) {
+  var totals = List<Text>()
+  for pile in Pile.all {
+    for at, station in model.piles[Int(pile)] {
+      expect listed(mine.send("LAYERS {pile.name} {at + 1}", "observer"))
+        == describe_layers(station)
     }
 
-    expect columns(mine.send("LAYERS north {at + 1}", "observer"), 2) == layers.reversed()
+    (deposited, shipped) = (model.deposited[Int(pile)], model.shipped[Int(pile)])
+    totals.push(
+      "{pile.name} stations=3 deposited={thousandths(deposited)} "
+        + "remaining={thousandths(deposited - shipped)} reclaimed={thousandths(shipped)}"
+    )
   }
 
-  expect mine.send("PILES", "observer")
-    == "LIST 1\nnorth stations=3 deposited={as_tonnes(model.deposited)} "
-      + "remaining={as_tonnes(model.deposited - model.shipped)} reclaimed={as_tonnes(model.shipped)}"
+  expect listed(mine.send("PILES", "observer")) == totals
+}
+
+fn expect_on_record(edit mine: Site, plan: Plan, who: Str) {
+  record = listed(mine.send("SHIPMENT {plan.shipment}", "observer"))
+  expect record[1].starts_with("committed {describe(plan.grains())} by={who} ")
+  expect record.size == if breaches(plan.grains()).is_empty() { 2 } else { 3 }
+
+  var cuts = List<Text>()
+  for at, (cut, grains) in plan.digs {
+    cuts.push("{at + 1} {cut.place()} {describe(grains)}")
+    expect listed(mine.send("SOURCES {plan.shipment} {at + 1}", "observer"))
+      == describe_layers(grains)
+  }
+
+  expect listed(mine.send("CUTS {plan.shipment}", "observer")) == cuts
+}
+
+fn begin(edit mine: Site, shipment: Str, who: Str) -> Plan {
+  mine.accepts(["ORDER {shipment} {limits}", "BEGIN {shipment}"], who)
+  Plan { shipment }
 }
 
 // Takes an action in both, and checks that they agree. `number` is new for each action.
@@ -194,56 +293,78 @@ fn compare(
   number: Int,
 ) {
   reply = mine.send(request_for(action, number), who)
+  cuts_before = plan.digs.size
   model.act(edit plan, action, number) catch refused {
     expect reply.starts_with("ERR {refused.code} ")
     return
   }
 
-  expect not reply.starts_with("ERR")
+  progress = "cuts={plan.digs.size} {judge(plan.grains())}"
   match action {
-    :deposit(_, _, _) => {}
-    :commit(_) => mine.accepts(["ORDER s{number} {limits}", "BEGIN s{number}"], who)
+    :deposit(_, _, _, _) | :spread(_, _, _, _, _) => expect reply == "OK"
+    :cut(_) | :savepoint(_) | :roll_back(_) | :undo => expect reply == "OK {progress}"
+    :refresh => expect reply == "OK dropped={cuts_before - plan.digs.size} {progress}"
+    :commit(_) => {
+      expect reply == "OK {progress}"
+      expect_on_record(edit mine, plan, who)
+      plan = begin(edit mine, "s{number}", who)
+    }
     :follow_ranking(bite) => {
       ranking = model.ranking(plan, bite)
-      expect columns(reply, 5) == ranking.map(
-        ((cut, missed)) => "{cut.words()} miss={missed / 100}.{(missed % 100).zero_pad(2)}"
-      )
-      (best, _) = ranking.first() else return
-      compare(
-        edit mine,
-        edit model,
-        edit plan,
-        who,
-        :cut(best.is_face, best.station, best.kilograms),
-        number,
-      )
-    }
-    :cut(_, _, _) | :savepoint(_) | :roll_back(_) | :undo | :refresh => {
-      expect reply.contains(" cuts={plan.digs.size} tonnes={as_tonnes(plan.grains().size)} ")
-      expect reply.ends_with("breaches=none") == is_within_limits(plan.grains())
+      expect reply.starts_with("LIST ")
+      expect listed(reply) == ranking.map(offer => {
+        "{offer.cut.words()} miss={offer.worst / 100}.{(offer.worst % 100).zero_pad(2)} "
+          + judge(offer.blend)
+      })
+
+      best = ranking.first() else return
+      compare(edit mine, edit model, edit plan, who, :cut(best.cut), number)
     }
   }
 }
 
-test "two controllers get what the model says" (actions: List<(Who, Action)>) {
-  var mine = site.after(["PILE north 3"]), model = Model { pile: [[], [], []] }
-  var plans = [Plan {}, Plan {}]
-  for who in Who.all {
-    mine.accepts(["ORDER {who.name} {limits}", "BEGIN {who.name}"], who.name)
-  }
+fn assay_of(iron: Iron, silica: Level, alumina: Level, phosphorus: Level) -> Assay {
+  Assay { iron, silica, alumina, phosphorus }
+}
 
-  // Both start with a cut on the same face, so that even a short run has them in each other's way.
-  opening: List<(Who, Action)> = [
-    (:ann, :deposit(1, 4, 59)),
-    (:ann, :deposit(1, 3, 65)),
-    (:ann, :deposit(2, 6, 63)),
-    (:ann, :deposit(2, 5, 60)),
-    (:ann, :deposit(3, 2, 62)),
-    (:ann, :cut(true, 1, 3)),
-    (:bo, :cut(true, 1, 4)),
-  ]
+// Both start with a cut on the same face, so that even a short run has them in each other's way.
+// South 1 and north 3 differ only in alumina, so they tie in a ranking.
+const opening: List<(Who, Action)> = [
+  (:ann, :deposit(:south, 3, 2, assay_of(62, 2, 0, 1))),
+  (:ann, :deposit(:south, 1, 2, assay_of(62, 1, 3, 1))),
+  (:ann, :deposit(:south, 2, 5, assay_of(64, 3, 1, 3))),
+  (:ann, :deposit(:north, 1, 4, assay_of(59, 2, 2, 1))),
+  (:ann, :deposit(:north, 1, 3, assay_of(65, 0, 1, 2))),
+  (:ann, :deposit(:north, 2, 6, assay_of(63, 1, 0, 0))),
+  (:ann, :deposit(:north, 2, 5, assay_of(60, 2, 3, 2))),
+  (:ann, :deposit(:north, 3, 2, assay_of(62, 1, 1, 1))),
+  (:ann, :cut(Dig { is_face: true, pile: :north, station: 1, kilograms: 3 })),
+  (:bo, :cut(Dig { is_face: true, pile: :north, station: 1, kilograms: 4 })),
+]
+
+fn compare_all(actions: [(Who, Action)]) {
+  // South is made first, so that the order of making can't pass for the order of names.
+  var mine = site.after(["PILE south 3", "PILE north 3"])
+  var model = Model { piles: [[[], [], []], [[], [], []]] }
+  var plans = [begin(edit mine, "ann", "ann"), begin(edit mine, "bo", "bo")]
   for number, (who, action) in opening + actions {
     compare(edit mine, edit model, edit plans[Int(who)], who.name, action, number)
-    expect_same_pile(edit mine, model)
+    expect_same_piles(edit mine, model)
   }
+}
+
+test "two controllers get what the model says" (actions: List<(Who, Action)>) {
+  compare_all(actions)
+}
+
+test "following the ranking to a commit gives what the model says, through its ties" {
+  bite: Kilograms = each(1..=6)
+  var actions: List<(Who, Action)> = [(:ann, :undo)]
+  for who in Who.all {
+    actions.push((who, :refresh))
+    actions.grow_by(8, (who, :follow_ranking(bite)))
+    actions.extend([(who, :commit(false)), (who, :commit(true))])
+  }
+
+  compare_all(actions)
 }
