@@ -1,5 +1,6 @@
 // The commands that write. Each one edits a draft of the State, which is discarded if the command
 // is refused, so none of them has to undo its earlier edits.
+import ./ledger
 import ./shipment { Reason }
 import ./signature { Signature }
 import ./state { State }
@@ -16,6 +17,16 @@ pub type Command =
 
 // Returns the reply.
 pub fn run(edit state: State, command: Command, signature: Signature) -> Text {
+  // What's shipped is the trial's own cuts, under its own shipment, and what's laid is what was
+  // sent.
+  claim if succeeds and command is :commit(tried, _) and ledger.has_no_stray_cuts(old state) {
+    ledger.has_shipped(old state, state, tried.shipment, tried.steps)
+  }
+
+  claim if succeeds and command is :deposit(deposit) {
+    state.yard.has_gained(old state.yard, deposit)
+  }
+
   match command {
     :add_pile(name, length) => state.yard.add_pile(name, length)
     :deposit(deposit) => state.record_deposit(deposit, signature)

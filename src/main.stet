@@ -12,6 +12,9 @@ import server/saved_state
 import ./state { database }
 import ./talk
 
+// The claims in talk.stet cover every write.
+claim never uses saved_state.Database.change except [talk.respond]
+
 data Options is cli.Cli {
   listen: net.Address,  // where controllers connect
   data: cli.File?,      // the folder that holds the records (data by default)

@@ -13,6 +13,16 @@ pub type Session { trial: Trial? = none }
 
 pub fn Session.new() -> Session { Session {} }
 
+// Whether a request asks for this write. A commit is of the session's own trial, as it stands.
+pub spec fn Session.asks_for(self, request: Request, command: Command) -> Bool {
+  match (request, command) {
+    (:commit(given), :commit(tried, exception)) =>
+      identical(@trial, some(tried)) and exception == given
+    (_, :commit(_, _)) => false
+    else => request is :command(asked) and identical(asked, command)
+  }
+}
+
 // Returns the reply. `state` is only read, and the records change only through `save`.
 pub fn Session.respond<E>(
   edit self,

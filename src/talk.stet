@@ -27,6 +27,9 @@ pub const options: listener.Options = listener.Options {
 }
 
 pub fn handle_connection(edit connection: listener.Connection, controllers: config.Tokens) {
+  // No request runs before sign-in, or in any name but the one that signed in.
+  claim before respond(_, _, name) { last sign_in returned signed_in and signed_in == name }
+
   // Anything but a good LOGIN ends the connection, so another protocol's lines never run as
   // commands.
   first_line = next_line(edit connection)
@@ -61,6 +64,12 @@ fn next_line(edit connection: listener.Connection) -> List<u8> {
 
 // Returns the controller's name.
 fn sign_in(socket: net.Conn, line: [u8], controllers: config.Tokens) -> Text {
+  claim if succeeds {
+    last auth_throttle.verify_token_text returned verdict
+      and verdict is :valid(name)
+      and name == result
+  }
+
   ["LOGIN", token] =
     line.utf8_lossy().words().list()[..] else fail Refusal(:denied, "begin with LOGIN token")
   match auth_throttle.verify_token_text(socket, token, controllers) {
@@ -79,6 +88,13 @@ pub fn send_goodbye(socket: net.Conn, reason: listener.EndReason) {
 }
 
 fn respond(edit session: Session, line: [u8], controller: Str) -> Text {
+  // Only a line that asks for a write makes one, so nothing that's only tried changes a pile.
+  claim before save(command, name) {
+    name == controller
+      and protocol.parse(line) returns request
+      and (old session).asks_for(request, command)
+  }
+
   session.respond(protocol.parse(line), database.state(), command => save(command, controller))
 }
 
