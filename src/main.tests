@@ -186,3 +186,41 @@ test "a commit that can't be saved keeps its trial, so it can be sent again" {
     expect send("bo", "PILES") == emptied
   })
 }
+
+test "an exception, its signer and its cuts survive a power failure" {
+  with_server(() => {
+    begin_rival_trials("cape", "dock")
+    expect send("bo", "UNDO").starts_with("OK cuts=1 ")
+    tried = send("bo", "TRIAL")
+    expect send("bo", "COMMIT EXCEPT the ship is small").starts_with("OK ")
+    record = send("ann", "SHIPMENT dock")
+    expect record.contains(
+      "\ncommitted tonnes=100.000 fe=62.0000 sio2=4.0000 al2o3=2.0000 p=0.1000 by=bo "
+    )
+    expect record.ends_with("\nexception breaches=tonnes-low reason=the ship is small")
+
+    power_loss()
+    start([])
+    sign_in("cy")
+    expect send("cy", "SHIPMENT dock") == record
+    expect send("cy", "CUTS dock") == tried
+    expect send("cy", "LOT 1").contains(" by=ann ")
+    expect send("cy", "BEGIN cape") == "OK"
+    expect send("cy", "CUT top north 1 0.001") == "ERR short the station holds only 0.000 tonnes"
+  })
+}
+
+test "a token isn't sent back, logged or saved, even if it's mistyped" {
+  with_server(() => {
+    since = checkpoint()
+    token = "test-token-for-cy"
+    sign_in("cy")
+    expect send("cy", "PILE north 1") == "OK"
+    expect send("cy", "DEPOSIT 1 north 1 1 5 fe=60 sio2=4 al2o3=2 p=0.1") == "OK"
+    expect send("cy", "LOGIN {token}") == "ERR unknown that isn't a command"
+    refusal = send("eve", each("LOGIN {token}x", "login {token}", token))
+    expect refusal.starts_with("ERR denied ") and not refusal.contains(token)
+    expect since.places_reached(token).is_empty()
+    expect scenarios.count_files_containing(token) == 0
+  })
+}
