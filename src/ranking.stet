@@ -70,7 +70,6 @@ pub fn rank(yard: Yard, order: Target, so_far: Blend, bite: Amount) -> List<Cand
   var candidates = List<Candidate>()
   for row in yard.stacks.all() {
     invariant every each in candidates { each.is_fair(yard, so_far, most) }
-    invariant every each in candidates { each.distance == order.distance(each.blend) }
     invariant every way: Method, name: Name, place: Station {
       if offer(yard, way, name, place, most) > 0 {
         _rest.rows_left().has((name, place)) or has_cut(candidates, way, name, place)

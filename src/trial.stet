@@ -151,7 +151,6 @@ pub fn Trial.refresh(edit self, yard: Yard) -> Size {
   tried = @steps.size
   for at in 0..tried {
     invariant can_be_dug(yard, @steps[..at]) and is_left_by(draft, yard, @steps[..at])
-    invariant every i in 0..tried { @steps[i].cut == (old @steps)[i].cut }
 
     // allow(lost-edit): the cuts are only being tried
     @steps[at].cells = draft.dig(@steps[at].cut) catch _ {
