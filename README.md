@@ -89,21 +89,46 @@ at a station, and 1,000 cuts and 1,000 savepoints in a trial. A lot, a cut or an
 million tonnes, and a line 1,024 bytes. Every record is saved on disk and also kept in memory.
 
 ## What's proved
-These rest on the store library's own word for its tables.
-- At every station, tonnes deposited equal tonnes remaining plus tonnes reclaimed. Every saved change
-  moves the stations' totals by just what its lots and shipments weigh.
-- A cut succeeds exactly when its station is in the pile, is in reach and holds enough. A face cut
-  needs one side clear of ore, and a top cut leaves everything under the new surface untouched.
-- Whatever a cut takes of a lot is gone from its station, and no other station changes.
-- A blend is the weighted sum of its cuts' ore. No shipment holds a blend outside its limits without
-  an exception, and an open shipment accepts any blend that's within them.
-- A shipment's limits, a lot's record and a committed shipment never change.
+The proofs take the store library's word for its tables. They're about requests once they're parsed,
+and about records before they're written out as replies.
+
+**Of every saved change,** including any command that's added later (src/state.stet, src/ledger.stet):
+- At every station, tonnes deposited equal tonnes remaining plus tonnes reclaimed. The stations'
+  totals move by just what the change's lots and shipments weigh.
+- Two shipments never claim the same ore. For each lot at each station, what's still lying there plus
+  what all the saved cuts claim is just what the lot laid, and has the lot's grade.
+- A new lot's ore lies on top, spread evenly over just the stations that it names.
+- A commit's saved cuts were each in reach when their turn came, and the yard loses just their ore.
+  They're filed under that shipment, and its saved blend is the weighted sum of their ore.
+- No shipment holds a blend outside its limits without an exception.
+- No ore moves without a deposit or a commit. A shipment's limits, a lot's record, and a committed
+  shipment and its cuts never change.
+
+The second and fourth are proved of an empty store, and to stay true through each change. A store
+isn't checked against them when it's opened, so they don't cover one that other code has edited.
+
+**Of today's commands:**
+- A cut can be made exactly when its station is in the pile, is in reach and holds enough. A face cut
+  needs one side clear of ore, and takes the same fraction of each layer, to within a kilogram. A top
+  cut takes nothing from a layer until all above it is gone. What's left keeps its order.
+- A trial is stale exactly when one of its cuts can't be made or would take different ore. Refreshing
+  keeps the cuts before the first that can't be made, and undoing takes back just the last.
+- A commit saves the session's own trial, with the very ore that was tried. Only a request that asks
+  for a write makes one, so trying cuts changes no pile.
+- An open shipment accepts any trial that isn't stale and is within its limits. A new lot is accepted
+  whenever its stations are in the pile, have room and each get a kilogram.
+- The ranking has a cut for each station and method that can give one, and none that's out of reach.
+  Each has the blend that it would really give, and none comes before one with a smaller miss.
 - A blend's miss is over 100 exactly when one of its grades is out of limits.
+- No request runs until the library has accepted the connection's token.
 
-**Checked on every save:** each cell loses exactly what shipments claim from it, so no two claim the
-same ore. A change that breaks this isn't saved.
+**Checked on every save, as well:** each cell gains just what a new lot lays there, and loses just what
+the new cuts claim, at the same grade. So are the totals, and that records never change. A change that
+breaks one of these isn't saved.
 
-**Only tested:** the order and completeness of the ranking, spreading a deposit, a face cut's
-proportions, noticing a stale trial, savepoints, parsing, replies and sign-in. Most of those are
-compared with a kilogram-by-kilogram model. Simulated races, crashes and disk faults test that a
-confirmed write is kept and none is half done, and test/run.py tries the built server at its limits.
+**Only tested:** the size of a miss, ties in the ranking and cutting it to `count`, which savepoints
+are kept, parsing, that each trial command calls the right function, replies, and who is recorded as
+signing. Most of those are compared with a kilogram-by-kilogram model of two piles and four grades.
+Simulated races, crashes and disk faults test that a confirmed write is kept and none is half done.
+Another test checks that a token isn't sent back, logged or saved, and test/run.py tries the built
+server at its limits.
