@@ -73,3 +73,22 @@ test "a ranking has from 1 to 100 cuts" {
   expect mine.send("RANK 1 100").starts_with("LIST 100\n")
   expect mine.send(each("RANK", "RANK 0", "RANK 1 0", "RANK 1 101")).starts_with("ERR bad ")
 }
+
+test "a cut towards the aim beats one away from it, even if their misses look the same" {
+  var mine = site.after([
+    "PILE base 1",
+    "PILE east 20",
+    "PILE west 1",
+    "DEPOSIT 1 base 1 1 160000 fe=62.5 sio2=4 al2o3=2 p=0.1",
+    "DEPOSIT 2 east 1 20 20000 fe=64 sio2=4 al2o3=2 p=0.1",
+    "DEPOSIT 3 west 1 1 1000 fe=60 sio2=4 al2o3=2 p=0.1",
+    "ORDER cape tonnes=160000/170000/180000 fe=61/62/100",
+    "BEGIN cape",
+    "CUT top base 1 160000",
+  ])
+  expect ranked(edit mine, "RANK 100 3") == [
+    "top west 1 100.000 miss=1.32",
+    "face west 1 100.000 miss=1.32",
+    "top east 1 100.000 miss=1.32",
+  ]
+}
