@@ -66,6 +66,19 @@ pub fn rank(yard: Yard, order: Target, so_far: Blend, bite: Amount) -> List<Cand
     }
   }
 
+  // However near to the aim a cut brings the real blend, so does each cut that's ranked before it.
+  claim if succeeds {
+    every later in 0..result.size {
+      every earlier in 0..later {
+        every parts: Int {
+          if parts >= 0 and order.is_within(result[later].blend, parts) {
+            order.is_within(result[earlier].blend, parts)
+          }
+        }
+      }
+    }
+  }
+
   wanted = min(bite, order.tonnes.aim - so_far.tonnes)
   var candidates = List<Candidate>()
   for row in yard.stacks.all() {

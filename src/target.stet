@@ -26,6 +26,20 @@ pub spec fn Target.is_met_by(self, blend: Blend) -> Bool {
   @tonnes.low <= blend.tonnes <= @tonnes.high and every limits in @grades { limits.allow(blend) }
 }
 
+// Closeness is judged in this many parts of the way from a grade's aim to its limit.
+const parts_to_limit = 10_000_000_000_000
+
+spec fn GradeLimits.is_within(self, blend: Blend, parts: Int) -> Bool {
+  over = (blend.content(@analyte) - @aim.units * blend.tonnes.units) * parts_to_limit
+  over <= parts * ((@high.units - @aim.units) * blend.tonnes.units)
+    and -over <= parts * ((@aim.units - @low.units) * blend.tonnes.units)
+}
+
+// Whether no grade of the exact blend is further than that from its aim.
+pub spec fn Target.is_within(self, blend: Blend, parts: Int) -> Bool {
+  every limits in @grades { limits.is_within(blend, parts) }
+}
+
 // Returns the limits that a blend is outside. A blend that's exactly on a limit is inside it.
 pub fn Target.breaches(self, blend: Blend) -> List<Breach> {
   claim result.is_empty() == @is_met_by(blend)
