@@ -34,6 +34,8 @@ SPEC.md is a brief, so these were decided here. Each could be decided another wa
   moves it.
 - `RANK` offers no cut that would pass the aimed tonnage, though `CUT` allows one. Ties in miss go to
   the smaller sum of all the grades' misses, then the larger cut, then pile, station, and top before face.
+- Misses are compared to eleven decimals, and shown rounded up to two. So cuts that show the same miss
+  may not be tied.
 - A deposit's spare kilograms go to its last stations, and each station has to get at least one.
 - A deposit's four percentages can't add up to more than 100.
 - A grade's limits need `low < aim < high`, except that `low` and `aim` may both be 0. Tonnage limits

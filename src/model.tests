@@ -60,11 +60,11 @@ fn breaches(grains: [Grain]) -> List<Text> {
   found
 }
 
-// In hundredths of a percent.
+// As a percentage with eleven decimals.
 fn miss(grains: [Grain], band: Band) -> Int {
   over = grains.sum(grain => grain.grade[band.analyte] - band.aim)
   limit = if over < 0 { band.low } else { band.high }
-  (over.abs() * 10_000).ceil_div((limit - band.aim).abs() * grains.size)
+  (over.abs() * 10_000_000_000_000).ceil_div((limit - band.aim).abs() * grains.size)
 }
 
 fn thousandths(count: Int) -> Text { "{count / 1_000}.{(count % 1_000).zero_pad(3)}" }
@@ -313,7 +313,8 @@ fn compare(
       ranking = model.ranking(plan, bite)
       expect reply.starts_with("LIST ")
       expect listed(reply) == ranking.map(offer => {
-        "{offer.cut.words()} miss={offer.worst / 100}.{(offer.worst % 100).zero_pad(2)} "
+        hundredths = offer.worst.ceil_div(1_000_000_000)
+        "{offer.cut.words()} miss={hundredths / 100}.{(hundredths % 100).zero_pad(2)} "
           + judge(offer.blend)
       })
 

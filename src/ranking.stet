@@ -33,6 +33,15 @@ spec fn Candidate.is_fair(self, yard: Yard, so_far: Blend, wanted: Int) -> Bool 
     }
 }
 
+// Whether its worst miss says just how near its blend is to the aim.
+spec fn Candidate.is_measured(self, order: Target) -> Bool {
+  every parts: Int {
+    if parts >= 0 {
+      (@distance.worst.units <= parts) == order.is_within(@blend, parts)
+    }
+  }
+}
+
 // Returns every reachable cut, best first. Each takes `bite`, or less if that would pass the
 // tonnage that's aimed for, or if its station holds less. Of two that are equally close the larger
 // is better, and any tie after that goes by pile, station and method.
@@ -83,6 +92,7 @@ pub fn rank(yard: Yard, order: Target, so_far: Blend, bite: Amount) -> List<Cand
   var candidates = List<Candidate>()
   for row in yard.stacks.all() {
     invariant every each in candidates { each.is_fair(yard, so_far, most) }
+    invariant every each in candidates { each.is_measured(order) }
     invariant every way: Method, name: Name, place: Station {
       if offer(yard, way, name, place, most) > 0 {
         _rest.rows_left().has((name, place)) or has_cut(candidates, way, name, place)
@@ -104,5 +114,6 @@ pub fn rank(yard: Yard, order: Target, so_far: Blend, bite: Amount) -> List<Cand
   }
 
   candidates.sort_by(each => (each.distance.worst, each.distance.total, -each.cut.tonnes))
+  prove every each in candidates { each.is_measured(order) }
   candidates
 }

@@ -92,3 +92,16 @@ test "a cut towards the aim beats one away from it, even if their misses look th
     "top east 1 100.000 miss=1.32",
   ]
 }
+
+test "the least difference in grade decides a 100 kg cut for the largest order" {
+  var mine = site.after([
+    "PILE a 3",
+    "DEPOSIT 1 a 1 1 1 fe=50.001 sio2=0 al2o3=0 p=0",
+    "DEPOSIT 2 a 2 2 9999999.9 fe=50.002 sio2=0 al2o3=0 p=0",
+    "DEPOSIT 3 a 3 3 1 fe=50 sio2=0 al2o3=0 p=0",
+    "ORDER cape tonnes=1/10000000/10000000 fe=0/0/100",
+    "BEGIN cape",
+    "CUT top a 2 9999999.9",
+  ])
+  expect ranked(edit mine, "RANK 1 1") == ["top a 3 0.100 miss=50.01"]
+}

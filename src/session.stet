@@ -98,7 +98,8 @@ fn describe_progress(current: Trial, order: Target) -> Text {
 // The first four words are what CUT takes.
 fn describe_candidate(candidate: ranking.Candidate, order: Target) -> Text {
   cut = candidate.cut
-  "{cut.method.name} {cut.pile} {cut.station} {cut.tonnes} miss={candidate.distance.worst} "
+  miss = target.describe_miss(candidate.distance.worst)
+  "{cut.method.name} {cut.pile} {cut.station} {cut.tonnes} miss={miss} "
     + describe_blend(candidate.blend, order)
 }
 

@@ -26,20 +26,6 @@ pub spec fn Target.is_met_by(self, blend: Blend) -> Bool {
   @tonnes.low <= blend.tonnes <= @tonnes.high and every limits in @grades { limits.allow(blend) }
 }
 
-// Closeness is judged in this many parts of the way from a grade's aim to its limit.
-const parts_to_limit = 10_000_000_000_000
-
-spec fn GradeLimits.is_within(self, blend: Blend, parts: Int) -> Bool {
-  over = (blend.content(@analyte) - @aim.units * blend.tonnes.units) * parts_to_limit
-  over <= parts * ((@high.units - @aim.units) * blend.tonnes.units)
-    and -over <= parts * ((@aim.units - @low.units) * blend.tonnes.units)
-}
-
-// Whether no grade of the exact blend is further than that from its aim.
-pub spec fn Target.is_within(self, blend: Blend, parts: Int) -> Bool {
-  every limits in @grades { limits.is_within(blend, parts) }
-}
-
 // Returns the limits that a blend is outside. A blend that's exactly on a limit is inside it.
 pub fn Target.breaches(self, blend: Blend) -> List<Breach> {
   claim result.is_empty() == @is_met_by(blend)
@@ -59,7 +45,23 @@ pub fn Target.breaches(self, blend: Blend) -> List<Breach> {
 }
 
 // How far a grade is from its aim, as a percentage of the room that the limit on that side allows.
-pub type Miss = Decimal(2)
+// A small cut barely moves a large blend, so this has all the places that a sum of four can hold.
+pub type Miss = Decimal(11)
+
+// The units in a miss of 100.
+const parts_to_limit = 10_000_000_000_000
+
+spec fn GradeLimits.is_within(self, blend: Blend, parts: Int) -> Bool {
+  over = (blend.content(@analyte) - @aim.units * blend.tonnes.units) * parts_to_limit
+  over <= parts * ((@high.units - @aim.units) * blend.tonnes.units)
+    and -over <= parts * ((@aim.units - @low.units) * blend.tonnes.units)
+}
+
+// Whether no grade of the exact blend is more than these many parts of the way to its limit.
+pub spec fn Target.is_within(self, blend: Blend, parts: Int) -> Bool {
+  opaque
+  every limits in @grades { limits.is_within(blend, parts) }
+}
 
 pub fn GradeLimits.miss(self, blend: Blend) -> Miss {
   require blend.tonnes > 0
@@ -68,12 +70,27 @@ pub fn GradeLimits.miss(self, blend: Blend) -> Miss {
   claim result >= 0
     and (result == 0) == (blend.content(@analyte) == @aim.units * blend.tonnes.units)
   claim (result <= 100) == @allow(blend)
+  claim every parts: Int {
+    if parts >= 0 { (result.units <= parts) == @is_within(blend, parts) }
+  }
 
   gap = blend.content(@analyte) - @aim.units * blend.tonnes.units
-  room = if gap >= 0 { @high - @aim } else { @aim - @low }
-  hundredths = gap.abs().mul_div(100 * 100, room.units * blend.tonnes.units, :ceiling)
+  room_above = (@high.units - @aim.units) * blend.tonnes.units
+  room_below = (@aim.units - @low.units) * blend.tonnes.units
+  prove room_above > 0 and room_below >= 0
+  prove @allow(blend) == (-room_below <= gap <= room_above)
+  Miss.units(if gap >= 0 { parts_of(room_above, gap) } else { parts_of(room_below, -gap) })
+}
+
+// How many parts of its room a gap takes, rounded up.
+fn parts_of(room: Int, gap: Int) -> Int {
+  require room >= 0, gap >= 0
+  claim result >= 0 and (result == 0) == (gap == 0)
+  claim (result <= parts_to_limit) == (gap <= room)
+  claim every parts: Int { (result <= parts) == (gap * parts_to_limit <= parts * room) }
+
+  gap.mul_div(parts_to_limit, room, :ceiling)
     else panic("a grade is from 0 to 100 percent, and its limits leave room")
-  Miss.units(hundredths)
 }
 
 // The largest of a blend's misses, and their sum.
@@ -85,6 +102,12 @@ pub fn Target.distance(self, blend: Blend) -> Distance {
   // So a blend whose grades are all in limits is always closer than one whose grades aren't.
   claim (result.worst <= 100) == every limits in @grades { limits.allow(blend) }
 
+  // The worst miss is that of the exact blend, rounded up.
+  claim result.worst >= 0
+  claim every parts: Int {
+    if parts >= 0 { (result.worst.units <= parts) == @is_within(blend, parts) }
+  }
+
   var distance = Distance {}
   for limits in @grades {
     miss = limits.miss(blend)
@@ -92,6 +115,15 @@ pub fn Target.distance(self, blend: Blend) -> Distance {
   }
 
   distance
+}
+
+type ShownMiss = Decimal(2)
+
+// This rounds up too, so what's shown is still zero only on the aim, and over 100 when out of
+// limits.
+pub fn describe_miss(miss: Miss) -> Text {
+  shown = ShownMiss.from_decimal(miss, :ceiling) else panic("it fits in fewer places")
+  "{shown}"
 }
 
 pub fn describe_breaches(breaches: [Breach]) -> Text {
