@@ -189,6 +189,16 @@ test "a shipment is committed once" {
   expect mine.send("BEGIN cape") == refusal
 }
 
+test "a trial for a shipment that another has committed doesn't hide ore that's still there" {
+  var mine = site.with_layered_pile()
+  mine.accepts(["BEGIN cape", "CUT face north 1 200"])
+  mine.accepts(["BEGIN cape", each("CUT face north 3 200", "CUT face north 1 200"), "COMMIT"], "bo")
+  survey = each("LAYERS north 1", "STATIONS north")
+  expect mine.send(survey) == "ERR committed it was committed by=bo at=1970-01-01T00:00:00.000Z"
+  mine.accepts(["ABORT"])
+  expect mine.send(survey) == mine.send(survey, "bo")
+}
+
 test "the heaviest trial that the limits allow doesn't overflow" {
   var mine =
     site.after(["PILE a 4", "ORDER cape tonnes=1/2/3 fe=0/0/100 p=99.998/99.999/100", "BEGIN cape"])
