@@ -1,5 +1,6 @@
 // One controller's session, which may have a trial in progress. Nothing here waits.
 import ./commands { Command }
+import ./ledger
 import ./ore { Blend }
 import ./protocol { Request, TrialRequest }
 import ./queries
@@ -30,6 +31,13 @@ pub fn Session.respond<E>(
   state: State,
   save: fn(Command) -> Text fails E | Refusal,
 ) -> Text {
+  // Once a trial's shipment is committed, no reply is drawn from the trial. `save` judges a commit.
+  claim if succeeds
+      and old @trial is some(tried)
+      and ledger.saved_blend(state, tried.shipment) is not none {
+    request is :command(_) | :query(_) | :commit(_) | :abort
+  }
+
   match request {
     :command(command) => save(command)
     :query(query) => queries.answer(state, query)
