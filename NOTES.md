@@ -26,7 +26,8 @@ SPEC.md is a brief, so these were decided here. Each could be decided another wa
   shown rounded to four decimals.
 - An exception is refused for a blend that's within its limits, and an empty trial can't commit.
 - An exception waives only the limits, and never reach or another shipment's claim.
-- A shipment is committed once. Other trials for it can then only `ABORT`.
+- A shipment is committed once. Other trials for it can then only `ABORT`, and until they do, their
+  `STATIONS` and `LAYERS` are refused too.
 - Two trials can both commit from one layer, if it has enough and each still gets just what it tried.
   A kilogram's difference in how a face cut rounds is enough to make a trial stale.
 - `UNDO`, `ROLLBACK`, `SAVEPOINT` and `TRIAL` work on a stale trial, and show its ore as it was tried.

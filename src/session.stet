@@ -42,7 +42,10 @@ pub fn Session.respond<E>(
     :command(command) => save(command)
     :query(query) => queries.answer(state, query)
     :survey(survey) => match @trial {
-      some(current) => queries.survey(current.preview(state.yard), survey)
+      some(current) => {
+        state.shipment(current.shipment).check_open()
+        queries.survey(current.preview(state.yard), survey)
+      }
       none => queries.survey(state.yard, survey)
     }
     :begin(shipment) => {
