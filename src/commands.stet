@@ -27,6 +27,17 @@ pub fn run(edit state: State, command: Command, signature: Signature) -> Text {
     state.yard.has_gained(old state.yard, deposit)
   }
 
+  // A blend is held to the limits that were ordered, and only the controller can excuse it.
+  claim if succeeds and command is :order(name, target) {
+    state.shipments.row(name)?.target == target
+  }
+
+  claim if succeeds and command is :commit(tried, exception) {
+    state.shipments.row(tried.shipment)?.load is some(load)
+      and load.exception == exception
+      and load.signature == signature
+  }
+
   match command {
     :add_pile(name, length) => state.yard.add_pile(name, length)
     :deposit(deposit) => state.record_deposit(deposit, signature)
