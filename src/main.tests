@@ -187,6 +187,34 @@ test "a commit that can't be saved keeps its trial, so it can be sent again" {
   })
 }
 
+test "a commit that may have been saved can be sent again, and takes its ore once" {
+  with_server(() => {
+    begin_rival_trials("cape", "dock")
+    set_disk_fault(:error)
+    expect send("ann", "COMMIT") == "ERR unsure it may have been saved"
+    set_disk_fault(:ok)
+    expect send("ann", "COMMIT").starts_with("OK cuts=2 ")
+
+    power_loss()
+    start([])
+    sign_in("cy")
+    expect send("cy", "PILES") == emptied
+    expect send("cy", "SHIPMENTS") == "LIST 2\ncape committed\ndock open"
+  })
+}
+
+test "a repeated deposit isn't told that its lot exists until the first is on disk" {
+  with_server(() => {
+    deposit = "DEPOSIT 1 north 1 4 400 fe=60 sio2=4 al2o3=2 p=0.1\n"
+    expect send("ann", "PILE north 4") == "OK"
+    set_disk_fault(:slow(2s))
+    for name in ["ann", "bo"] { expect write_bytes(name, deposit, 200ms).bytes().is_empty() }
+    set_disk_fault(:error)
+    expect write_bytes("bo", "", 20s).bytes() == "ERR unsure it may have been saved\n"
+    expect send("bo", "LOT 1") == "ERR missing there is no lot 1"
+  })
+}
+
 test "an exception, its signer and its cuts survive a power failure" {
   with_server(() => {
     begin_rival_trials("cape", "dock")
