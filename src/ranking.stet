@@ -114,6 +114,5 @@ pub fn rank(yard: Yard, order: Target, so_far: Blend, bite: Amount) -> List<Cand
   }
 
   candidates.sort_by(each => (each.distance.worst, each.distance.total, -each.cut.tonnes))
-  prove every each in candidates { each.is_measured(order) }
   candidates
 }

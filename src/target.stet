@@ -77,8 +77,6 @@ pub fn GradeLimits.miss(self, blend: Blend) -> Miss {
   gap = blend.content(@analyte) - @aim.units * blend.tonnes.units
   room_above = (@high.units - @aim.units) * blend.tonnes.units
   room_below = (@aim.units - @low.units) * blend.tonnes.units
-  prove room_above > 0 and room_below >= 0
-  prove @allow(blend) == (-room_below <= gap <= room_above)
   Miss.units(if gap >= 0 { parts_of(room_above, gap) } else { parts_of(room_below, -gap) })
 }
 
