@@ -63,8 +63,9 @@ grade's limit. So 0 is on the aim, and over 100 is out of limits.
 ## The protocol
 A request is one line of words. The reply is `OK …`, or `LIST n` and then n lines, or
 `ERR code explanation`. src/refusal.stet lists the codes for a refused request, which changes
-nothing. If the disk fails, the code is `down` (nothing was saved) or `unsure`. A write can't take
-effect twice, so it's safe to send one again after `unsure` or a lost reply.
+nothing. If the disk fails or memory runs short, the code is `down` (that request wasn't saved) or
+`unsure`. A write can't take effect twice, so it's safe to send one again after `unsure` or a lost
+reply.
 
 | Command | What it does |
 |-|-|
@@ -90,7 +91,9 @@ million tonnes, and a line 1,024 bytes. Every record is saved on disk and also k
 
 ## What's proved
 The proofs take the store library's word for its tables. They're about requests once they're parsed,
-and about records before they're written out as replies.
+and about records before they're written out as replies. Each rule is proved of the function that
+does the job. That the server calls it with the right values, and that the four grades aren't mixed up
+with each other, are only tested.
 
 **Of every saved change,** including any command that's added later (src/state.stet, src/ledger.stet):
 - At every station, tonnes deposited equal tonnes remaining plus tonnes reclaimed. The stations'
@@ -115,20 +118,25 @@ isn't checked against them when it's opened, so they don't cover one that other 
   keeps the cuts before the first that can't be made, and undoing takes back just the last.
 - A commit saves the session's own trial, with the very ore that was tried. Only a request that asks
   for a write makes one, so trying cuts changes no pile.
+- An order's limits are saved as they were sent. A commit has an exception only if the controller
+  gave one, and has their reason.
+- Once a shipment is committed, other trials for it give no blend, ranking or view of a pile.
 - An open shipment accepts any trial that isn't stale and is within its limits. A new lot is accepted
   whenever its stations are in the pile, have room and each get a kilogram.
-- The ranking has a cut for each station and method that can give one, and none that's out of reach.
-  Each has the blend that it would really give, and none comes before one with a smaller miss.
-- A blend's miss is over 100 exactly when one of its grades is out of limits.
+- Until a trial has the tonnage that's aimed for, the ranking has a cut for each station and method
+  that can give one, and none that's out of reach. Each has the blend that it would really give, and
+  none comes before one with a smaller miss.
+- A blend's miss is right to eleven decimals, and is over 100 exactly when one of its grades is out of
+  limits.
 - No request runs until the library has accepted the connection's token.
 
 **Checked on every save, as well:** each cell gains just what a new lot lays there, and loses just what
 the new cuts claim, at the same grade. So are the totals, and that records never change. A change that
 breaks one of these isn't saved.
 
-**Only tested:** the size of a miss, ties in the ranking and cutting it to `count`, which savepoints
-are kept, parsing, that each trial command calls the right function, replies, and who is recorded as
-signing. Most of those are compared with a kilogram-by-kilogram model of two piles and four grades.
+**Only tested:** ties in the ranking and cutting it to `count`, which savepoints are kept, parsing,
+replies and their rounding, and who is recorded as signing. Most of those are compared with a
+kilogram-by-kilogram model of two piles and four grades.
 Simulated races, crashes and disk faults test that a confirmed write is kept and none is half done.
 Another test checks that a token isn't sent back, logged or saved, and test/run.py tries the built
 server at its limits.
