@@ -1,22 +1,7 @@
 # Notes
 
 ## Open questions
-SPEC.md is a brief, so these were decided here. Each could be decided another way.
-
-- **How far does a cut reach?** A top cut works at any station, straight down, with no limit on the
-  slope that it leaves. A face cut works only at the first or last station that holds ore.
-- **Does a trial reserve ore?** No. The first shipment to commit gets it.
-- **What is "close to the target"?** The grade that is worst off decides. Tonnage only limits the
-  size of the cuts that are offered, and breaks ties.
-- **Should `RANK` go past the aimed tonnage?** It doesn't. So a trial that has its tonnage but is out
-  of grade gets an empty list, even if one more cut within the tonnage limits would mend it.
-- **Should rounding make a trial stale?** It does, by even a kilogram. Of two trials on one face of
-  many layers, the later often has to `REFRESH` before it can commit.
-- **Are 100 piles and 250 layers enough?** A pile is never removed or resized, even when it's empty.
-  Face cuts thin layers and seldom finish them, so a station that's topped up as it's dug fills too.
-- **Who may record an exception?** Any controller who has signed in. There's no second approver.
-- **Is the wrong tonnage outside the limits?** Yes, so it needs an exception as a wrong grade does.
-- **How is a mistake corrected?** It isn't. A deposit, an order and a commit are all final.
+None.
 
 ## Rules that must always hold
 1. Tonnes deposited always equal tonnes remaining plus tonnes reclaimed.
@@ -25,8 +10,21 @@ SPEC.md is a brief, so these were decided here. Each could be decided another wa
 4. A blend outside its limits cannot commit without a recorded exception.
 5. What I commit is the blend that I tried, and nothing that I only tried changes a pile.
 6. A deposit or a commit that was confirmed is never lost, and none is ever half done.
+7. A correction erases nothing. Every grade that a lot has had, who gave it, and what each shipment
+   was committed with can always be read back.
+8. A shipment is judged on the grades that stand when it commits, and shows `offspec` whenever later
+   assays give it a new breach.
+9. A confirmed correction is never lost, half done or applied twice.
 
 ## Other rules
+- A top cut has no limit on the slope that it leaves.
+- A face cut rounds in favour of the upper layers, by under a kilogram each time.
+- Tonnage only limits the size of the cuts that `RANK` offers, and breaks ties. It never goes past the
+  aimed tonnage, so a trial that has its tonnage gets an empty list, even if it's out of grade.
+- Rounding makes a trial stale, by even a kilogram.
+- A pile is never removed or resized, even when it's empty. An order and a commit are final too.
+- Any controller who has signed in may record an exception. There's no second approver.
+- The wrong tonnage is outside the limits, so it needs an exception as a wrong grade does.
 - A trial is lost when its connection ends, as it does after an hour of silence, at a restart, or if a
   line takes over 30 seconds to arrive.
 - A blend exactly on a limit is inside it. Limits are tested on the exact blend, though grades are
@@ -45,7 +43,14 @@ SPEC.md is a brief, so these were decided here. Each could be decided another wa
 - Misses are compared to eleven decimals, and shown rounded up to two. So cuts that show the same miss
   may not be tied.
 - A deposit's spare kilograms go to its last stations, and each station has to get at least one.
-- A deposit's four percentages can't add up to more than 100.
+- A deposit's or an assay's four percentages can't add up to more than 100.
+- An assay whose number is used gets `ERR exists`, even if its grade differs from the one that's saved.
+- An assay is never refused for what it does to a shipment, and may repeat the current grade.
+- A trial whose lot is assayed, and then assayed back to the grade that was tried, isn't stale.
+- A trial doesn't prevent a withdrawal. A withdrawn layer no longer counts towards a station's 250.
+- `LOT` names whoever made the deposit, however the lot has been corrected since.
+- `SHIPMENT` is restated while any of its lots' grades differs, even if the changes cancel out.
+- An excepted shipment is `offspec` only for a new breach, and not for its old one getting worse.
 - A grade's limits need `low < aim < high`, except that `low` and `aim` may both be 0. Tonnage limits
   may be equal.
 - Wrong tokens are slowed only from public addresses, so not on a private network or through a tunnel.
