@@ -1,17 +1,20 @@
 // The commands that write. Each one edits a draft of the State, which is discarded if the command
 // is refused, so none of them has to undo its earlier edits.
 import ./ledger
+import ./lot { Assay, AssayNumber }
+import ./ore { Grade }
 import ./shipment { Reason }
 import ./signature { Signature }
 import ./state { State }
 import ./target { Target }
 import ./trial { Trial }
-import ./units { Name, Station }
+import ./units { LotId, Name, Station }
 import ./yard { Deposit }
 
 pub type Command =
   | add_pile(name: Name, length: Station)
   | deposit(Deposit)
+  | assay(lot: LotId, number: AssayNumber, grade: Grade, reason: Reason)
   | order(shipment: Name, target: Target)
   | commit(trial: Trial, exception: Reason?)
 
@@ -41,6 +44,8 @@ pub fn run(edit state: State, command: Command, signature: Signature) -> Text {
   match command {
     :add_pile(name, length) => state.yard.add_pile(name, length)
     :deposit(deposit) => state.record_deposit(deposit, signature)
+    :assay(id, number, grade, reason) =>
+      state.record_assay(id, number, Assay { grade, reason, signature })
     :order(shipment, target) => state.record_order(shipment, target)
     :commit(tried, exception) => state.commit(tried.shipment, tried.steps, exception, signature)
   }

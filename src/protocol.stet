@@ -1,6 +1,7 @@
 // Parses a line into a request. README.md lists the commands.
 import unicode
 import ./commands { Command }
+import ./lot { AssayNumber, max_assays }
 import ./ore { Analyte, Grade }
 import ./queries { Query, Survey }
 import ./refusal { Refusal }
@@ -45,6 +46,14 @@ pub fn parse(line: [u8]) -> Request {
       tonnes: parse_amount(tonnes),
       grade: parse_grade(fe, sio2, al2o3, p),
     }))
+    ["ASSAY", lot, number, fe, sio2, al2o3, p, ..] => :command(
+      :assay(
+        parse_lot(lot),
+        parse_assay_number(number),
+        parse_grade(fe, sio2, al2o3, p),
+        parse_reason(words[7..], "an assay"),
+      )
+    )
     ["ORDER", shipment, tonnes, _, ..] =>
       :command(:order(parse_name(shipment), parse_target(tonnes, words[3..])))
     ["PILES"] => :query(:piles)
@@ -72,7 +81,7 @@ pub fn parse(line: [u8]) -> Request {
     ["UNDO"] => :in_trial(:undo)
     ["REFRESH"] => :in_trial(:refresh)
     ["COMMIT"] => :commit(none)
-    ["COMMIT", "EXCEPT", ..] => :commit(parse_reason(words[2..]))
+    ["COMMIT", "EXCEPT", ..] => :commit(parse_reason(words[2..], "an exception"))
     ["ABORT"] => :abort
     [command, ..] if usage(command) is some(form) => fail Refusal(:bad, "usage: {form}")
     else => fail Refusal(:unknown, "that isn't a command")
@@ -82,6 +91,7 @@ pub fn parse(line: [u8]) -> Request {
 table usage(command: Str) -> Str? {
   "PILE"      => "PILE name stations"
   "DEPOSIT"   => "DEPOSIT lot pile first last tonnes fe=% sio2=% al2o3=% p=%"
+  "ASSAY"     => "ASSAY lot n fe=% sio2=% al2o3=% p=% reason"
   "ORDER"     => "ORDER shipment tonnes=low/aim/high analyte=low/aim/high..."
   "PILES"     => "PILES"
   "STATIONS"  => "STATIONS pile"
@@ -123,19 +133,27 @@ fn parse_number(word: Str, what: Str) -> Int {
 
 fn parse_lot(word: Str) -> LotId { LotId(parse_number(word, "a lot")) }
 
+fn parse_assay_number(word: Str) -> AssayNumber {
+  if word.parse_digits(10) is some(count) and AssayNumber.of(count) is some(number) {
+    return number
+  }
+
+  fail Refusal(:bad, "an assay's number is from 1 to {max_assays}")
+}
+
 fn parse_ranking_size(word: Str) -> Size {
   if word.parse_digits(10) is some(count) and 1 <= count <= max_ranking_size { return count }
   fail Refusal(:bad, "a count is from 1 to {max_ranking_size}")
 }
 
 // A reason is shown to other controllers, so it can't hold anything that would drive a terminal.
-fn parse_reason(words: [Str]) -> Reason {
+fn parse_reason(words: [Str], what: Str) -> Reason {
   text = words.join(" ")
   if text.char_list().any(c => c.is_unsafe_to_print()) {
     fail Refusal(:bad, "a reason can't have control characters")
   }
 
-  Reason.of(unicode.trim(text)) else fail Refusal(:bad, "an exception needs a reason")
+  Reason.of(unicode.trim(text)) else fail Refusal(:bad, "{what} needs a reason")
 }
 
 fn parse_amount(word: Str) -> Amount {

@@ -93,9 +93,9 @@ pub fn list_steps(steps: [Step]) -> List<Text> {
 }
 
 fn describe_lot(state: State, id: LotId) -> Text {
-  lot = state.lots.get(id) else fail Refusal(:missing, "there is no lot {id}")
+  lot = state.lot(id)
   deposit = lot.deposit
-  blend = ore.mix([ore.Cell { lot: id, tonnes: deposit.tonnes, grade: deposit.grade }])
+  blend = ore.mix([ore.Cell { lot: id, tonnes: deposit.tonnes, grade: lot.grade() }])
   "pile={deposit.pile} first={deposit.first} last={deposit.last} {blend.describe()} "
     + lot.signature.describe()
 }

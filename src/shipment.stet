@@ -6,7 +6,7 @@ import ./signature { Signature }
 import ./target { Target }
 import ./units { Tonnes }
 
-// Why a blend was committed outside its limits.
+// Why a blend was committed outside its limits, or why a lot was corrected.
 pub type Reason = Text where not it.is_blank()
 
 // What was committed. An exception is recorded in the name of whoever signed it.

@@ -45,6 +45,10 @@ pub fn Stack.add_layer(edit self, cell: Cell) {
   @deposited += cell.tonnes
 }
 
+pub fn Stack.regrade(edit self, lot: LotId, grade: Grade) {
+  @layers = @layers.map(cell => if cell.lot == lot { Cell { ..cell, grade } } else { cell })
+}
+
 // The kilograms of one lot and grade among some cells.
 pub spec fn held(cells: [Cell], lot: LotId, grade: Grade) -> Int {
   cells.sum(cell => if cell.lot == lot and cell.grade == grade { cell.tonnes.units } else { 0 })

@@ -2,6 +2,7 @@
 import server/saved_state
 import server/store
 import ./ledger
+import ./lot { Assay, AssayNumber, Lot }
 import ./ore { Cell, Grade }
 import ./refusal { Refusal }
 import ./sequence
@@ -12,8 +13,6 @@ import ./target { Target }
 import ./trial { Step }
 import ./units { LotId, Name }
 import ./yard { Deposit, Yard }
-
-pub data Lot { deposit: Deposit, signature: Signature }
 
 pub type State {
   pub yard: Yard = Yard.new(),
@@ -46,12 +45,20 @@ pub State is saved_state.Stored {
     proved require shipments_add_up
 
     records_are_final = tx.keeps_rule(
-      "a lot, a committed shipment and its cuts never change",
-      after.lots.all_old_rows(before.lots, _ => false)
-        and after.shipments.all_old_rows(before.shipments, shipment => shipment.load is none)
+      "a committed shipment and its cuts never change",
+      after.shipments.all_old_rows(before.shipments, shipment => shipment.load is none)
         and after.steps.all_old_rows(before.steps, _ => false),
     )
     proved require records_are_final
+
+    lots_only_grow = tx.keeps_rule(
+      "a lot's record is only added to",
+      after.lots.all_changes(before.lots, (_, was, now) => {
+        earlier = was else return true
+        now is some(later) and later.extends(earlier)
+      }),
+    )
+    proved require lots_only_grow
 
     limits_are_final = tx.keeps_rule(
       "a shipment's limits never change",
@@ -82,8 +89,8 @@ pub State is saved_state.Stored {
 // Kilograms of each lot and grade, at each station.
 type Tally = Map<(Name, Int), Map<(LotId, Grade), Int>>
 
-// Whether each cell went up by what a new lot lays there, and down by what the new cuts claim of
-// it.
+// Whether each cell went up by what a new lot lays there, went down by what the new cuts claim of
+// it, and took the grade of its lot's new assay.
 fn cells_balance(before: State, after: State) -> Bool {
   var unexplained = Tally()
   _ = after.yard.stacks.all_changes(before.yard.stacks, (place, was, now) => {
@@ -100,8 +107,15 @@ fn cells_balance(before: State, after: State) -> Bool {
     true
   })
 
-  _ = after.lots.all_changes(before.lots, (id, _, now) => {
-    if now is some(lot) { tally_lot(edit unexplained, id, lot.deposit) }
+  _ = after.lots.all_changes(before.lots, (id, was, now) => {
+    if now is some(lot) {
+      if was is none {
+        tally_lot(edit unexplained, id, lot.deposit)
+      } else {
+        tally_assay(edit unexplained, before.yard, lot)
+      }
+    }
+
     true
   })
 
@@ -124,6 +138,15 @@ fn tally_lot(edit totals: Tally, lot: LotId, deposit: Deposit) {
   }
 }
 
+// All that was left of the lot should have gone from its old grade to its new one.
+fn tally_assay(edit totals: Tally, yard: Yard, lot: Lot) {
+  for row in yard.stacks.all().under(lot.deposit.pile) {
+    cells = row.read(stack => stack.layers.filter(cell => cell.lot == lot.deposit.lot))
+    tally(edit totals, row.key(), cells, 1)
+    tally(edit totals, row.key(), cells.map(cell => Cell { ..cell, grade: lot.grade() }), -1)
+  }
+}
+
 pub fn State.new() -> State { State {} }
 
 // A lot's number can't be used twice, so it's safe to repeat a deposit whose reply was lost.
@@ -138,6 +161,18 @@ pub fn State.record_deposit(edit self, deposit: Deposit, signature: Signature) {
 
   @yard.deposit(deposit)
   @lots.insert(deposit.lot, Lot { deposit, signature })
+}
+
+pub fn State.lot(self, id: LotId) -> Lot {
+  @lots.get(id) else fail Refusal(:missing, "there is no lot {id}")
+}
+
+// Only the ore in the yard is regraded. A saved cut keeps the grades that it was committed with.
+pub fn State.record_assay(edit self, id: LotId, number: AssayNumber, assay: Assay) {
+  var lot = @lot(id)
+  lot.add_assay(number, assay)
+  @yard.regrade(lot.deposit, assay.grade)
+  @lots.put(id, lot)
 }
 
 pub fn State.shipment(self, name: Name) -> Shipment {

@@ -83,3 +83,43 @@ test "records can't be rewritten" {
     state.shipments.put("cape", Shipment(Target { ..state.shipment("cape").target, grades: [] }))
   })
 }
+
+const late_assay = Assay {
+  grade: ore.Grade { fe: 61, sio2: 5, al2o3: 3, p: 0.1 },
+  reason: "lab",
+  signature: signed,
+}
+
+// Records `late_assay` for lot 1, but gives this grade to the lot's ore only up to this station.
+fn regrade_instead(edit state: State, last: units.Station, grade: ore.Grade) {
+  _ = state.lots.update(LotId(1), lot => lot.add_assay(1, late_assay))
+  state.yard.regrade(Deposit { ..state.lot(LotId(1)).deposit, last }, grade)
+}
+
+test "an assay's grade has to reach all that's left of its lot, and needs its record" {
+  grade = late_assay.grade
+  expect is_allowed(state => regrade_instead(edit state, 2, grade))
+  expect not is_allowed(state => regrade_instead(edit state, 1, grade))
+  expect not is_allowed(state => regrade_instead(edit state, 2, ore.Grade { ..grade, p: 0.099 }))
+  expect not is_allowed(state => state.yard.regrade(state.lot(LotId(1)).deposit, grade))
+}
+
+test "an assay can't be erased or rewritten, even if the grade stays the same" {
+  before = site.after([
+    "PILE north 1",
+    "DEPOSIT 1 north 1 1 5 {site.lean}",
+    "ASSAY 1 1 {site.rich} lab",
+    "ASSAY 1 2 {site.rich} repeat",
+  ]).state
+  var lot = before.lot(LotId(1))
+  match each(0..4) {
+    0 => lot.assays.truncate(1)
+    1 => lot.assays.reverse()
+    2 => lot.assays[0].grade.fe = 63
+    else => lot.assays[1].signature.controller = "bo"
+  }
+
+  var after = copy before
+  after.lots.put(LotId(1), lot)
+  expect not site.keeps_rules(before, after)
+}

@@ -134,6 +134,15 @@ pub fn Yard.deposit(edit self, deposit: Deposit) {
   }
 }
 
+// ## Corrections
+
+// Gives a new grade to what's left of a deposit.
+pub fn Yard.regrade(edit self, deposit: Deposit, grade: Grade) {
+  for station in deposit.first..deposit.last + 1 {
+    _ = @stacks.update((deposit.pile, station), stack => stack.regrade(deposit.lot, grade))
+  }
+}
+
 // ## Cuts
 
 pub spec fn Yard.layers_at(self, pile: Name, station: Int) -> [Cell] {

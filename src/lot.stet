@@ -1,0 +1,42 @@
+// One lot's record: its deposit, and the corrections that have been added to it since.
+import ./ore { Grade }
+import ./refusal { Refusal }
+import ./shipment { Reason }
+import ./signature { Signature }
+import ./yard { Deposit }
+
+pub const max_assays = 100
+
+// Counts one lot's assays.
+pub type AssayNumber = Int where 1 <= it <= max_assays
+
+pub data Assay { grade: Grade, reason: Reason, signature: Signature }
+
+pub data Lot {
+  deposit: Deposit,
+  signature: Signature,
+  assays: List<Assay> = [],  // oldest first
+}
+
+// The grade that stands today.
+pub fn Lot.grade(self) -> Grade { @assays.last()?.grade else @deposit.grade }
+
+// Whether this has all that an earlier record had, so that nothing was erased or rewritten.
+pub fn Lot.extends(self, earlier: Lot) -> Bool {
+  @deposit == earlier.deposit
+    and @signature == earlier.signature
+    and @assays.first_items(earlier.assays.size) == earlier.assays
+}
+
+// A number can't be used twice, so it's safe to repeat an assay whose reply was lost.
+pub fn Lot.add_assay(edit self, number: AssayNumber, assay: Assay) {
+  if number <= @assays.size {
+    fail Refusal(:exists, "lot {@deposit.lot} already has an assay {number}")
+  }
+
+  if number > @assays.size + 1 {
+    fail Refusal(:missing, "lot {@deposit.lot} has no assay {@assays.size + 1} yet")
+  }
+
+  @assays.push(assay)
+}
