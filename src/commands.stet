@@ -1,7 +1,7 @@
 // The commands that write. Each one edits a draft of the State, which is discarded if the command
 // is refused, so none of them has to undo its earlier edits.
 import ./ledger
-import ./lot { Assay, AssayNumber }
+import ./lot { Assay, AssayNumber, Withdrawal }
 import ./ore { Grade }
 import ./shipment { Reason }
 import ./signature { Signature }
@@ -15,6 +15,7 @@ pub type Command =
   | add_pile(name: Name, length: Station)
   | deposit(Deposit)
   | assay(lot: LotId, number: AssayNumber, grade: Grade, reason: Reason)
+  | withdraw(lot: LotId, reason: Reason)
   | order(shipment: Name, target: Target)
   | commit(trial: Trial, exception: Reason?)
 
@@ -46,6 +47,7 @@ pub fn run(edit state: State, command: Command, signature: Signature) -> Text {
     :deposit(deposit) => state.record_deposit(deposit, signature)
     :assay(id, number, grade, reason) =>
       state.record_assay(id, number, Assay { grade, reason, signature })
+    :withdraw(id, reason) => state.record_withdrawal(id, Withdrawal { reason, signature })
     :order(shipment, target) => state.record_order(shipment, target)
     :commit(tried, exception) => state.commit(tried.shipment, tried.steps, exception, signature)
   }

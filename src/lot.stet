@@ -3,6 +3,7 @@ import ./ore { Grade }
 import ./refusal { Refusal }
 import ./shipment { Reason }
 import ./signature { Signature }
+import ./units { Tonnes }
 import ./yard { Deposit }
 
 pub const max_assays = 100
@@ -11,18 +12,26 @@ pub const max_assays = 100
 pub type AssayNumber = Int where 1 <= it <= max_assays
 
 pub data Assay { grade: Grade, reason: Reason, signature: Signature }
+pub data Withdrawal { reason: Reason, signature: Signature }
 
 pub data Lot {
   deposit: Deposit,
   signature: Signature,
   assays: List<Assay> = [],  // oldest first
+  withdrawal: Withdrawal? = none,
 }
 
 // The grade that stands today.
 pub fn Lot.grade(self) -> Grade { @assays.last()?.grade else @deposit.grade }
 
+// What the lot counts for in its pile's deposited tonnes.
+pub fn Lot.tonnes(self) -> Tonnes {
+  if @withdrawal is none { @deposit.tonnes } else { 0 }
+}
+
 // Whether this has all that an earlier record had, so that nothing was erased or rewritten.
 pub fn Lot.extends(self, earlier: Lot) -> Bool {
+  if earlier.withdrawal is not none { return self == earlier }
   @deposit == earlier.deposit
     and @signature == earlier.signature
     and @assays.first_items(earlier.assays.size) == earlier.assays
@@ -30,6 +39,7 @@ pub fn Lot.extends(self, earlier: Lot) -> Bool {
 
 // A number can't be used twice, so it's safe to repeat an assay whose reply was lost.
 pub fn Lot.add_assay(edit self, number: AssayNumber, assay: Assay) {
+  @check_not_withdrawn()
   if number <= @assays.size {
     fail Refusal(:exists, "lot {@deposit.lot} already has an assay {number}")
   }
@@ -39,4 +49,15 @@ pub fn Lot.add_assay(edit self, number: AssayNumber, assay: Assay) {
   }
 
   @assays.push(assay)
+}
+
+pub fn Lot.withdraw(edit self, withdrawal: Withdrawal) {
+  @check_not_withdrawn()
+  @withdrawal = withdrawal
+}
+
+fn Lot.check_not_withdrawn(self) {
+  if @withdrawal is some(withdrawal) {
+    fail Refusal(:withdrawn, "it was withdrawn {withdrawal.signature.describe()}")
+  }
 }

@@ -67,3 +67,61 @@ test "a commit is judged on the grades that stand" {
     == "OK dropped=0 cuts=1 tonnes=200.000 fe=60.0000 sio2=6.0000 al2o3=3.0000 p=0.1000 breaches=fe-low"
   expect mine.send("COMMIT") == "ERR limits fe-low needs COMMIT EXCEPT reason"
 }
+
+test "a withdrawal takes out even buried layers, and the rest keep their order" {
+  var mine = site.with_layered_pile()
+  mine.accepts(["DEPOSIT 3 north 1 2 10.001 {lean}", "ASSAY 2 1 fe=63 sio2=3 al2o3=1 p=0.06 lab"])
+  expect mine.send("WITHDRAW 2 wrong pile", "bo") == "OK"
+  expect mine.send("LAYERS north 2") == """
+    LIST 2
+    lot=3 tonnes=5.001 fe=60.0000 sio2=6.0000 al2o3=3.0000 p=0.1000
+    lot=1 tonnes=100.000 fe=60.0000 sio2=6.0000 al2o3=3.0000 p=0.1000
+    """
+  expect mine.send("PILES")
+    == "LIST 1\nnorth stations=3 deposited=310.001 remaining=310.001 reclaimed=0.000"
+  expect mine.send("LOT 2")
+    == "OK pile=north first=1 last=3 tonnes=300.000 fe=63.0000 sio2=3.0000 al2o3=1.0000 p=0.0600 "
+      + "by=ann at=1970-01-01T00:00:00.000Z withdrawn"
+}
+
+test "a refused withdrawal is told why, and changes nothing" {
+  var mine = site.with_layered_pile()
+  mine.accepts(["BEGIN cape", "CUT top north {each(1..=3)} 0.001", "COMMIT EXCEPT a sample"])
+  before = (mine.send("LOT 2"), mine.send("STATIONS north"))
+  expect mine.send("WITHDRAW 2 typo") == "ERR shipped 0.001 tonnes of it have been shipped"
+  expect mine.send("WITHDRAW 9 typo") == "ERR missing there is no lot 9"
+  for line in ["WITHDRAW", "WITHDRAW 9", "WITHDRAW 2 \u{7}", "WITHDRAW two typo"] {
+    expect mine.send(line).starts_with("ERR bad ")
+  }
+
+  expect (mine.send("LOT 2"), mine.send("STATIONS north")) == before
+  mine.accepts(["WITHDRAW 1 the cut stopped above it"])
+}
+
+test "a withdrawn lot keeps its number, and can't be corrected again" {
+  var mine = site.with_layered_pile()
+  mine.accepts(["ASSAY 1 1 {rich} lab", "WITHDRAW 1 typo"])
+  expect mine.send(each("WITHDRAW 1 typo", "ASSAY 1 {each(1..=3)} {rich} lab"))
+    == "ERR withdrawn it was withdrawn by=ann at=1970-01-01T00:00:00.000Z"
+  expect mine.send("ASSAY 1 101 {rich} lab").starts_with("ERR bad ")
+  expect mine.send("DEPOSIT 1 north 1 1 5 {lean}") == "ERR exists there is already a lot 1"
+}
+
+test "a withdrawal makes a trial stale only if it changes what a cut takes" {
+  var mine = site.with_layered_pile()
+  mine.accepts(["BEGIN cape", "CUT top north 1 100"])
+  mine.accepts(["WITHDRAW 1 under the cut"], "bo")
+  mine.accepts(["BLEND"])
+  mine.accepts(["WITHDRAW 2 in the cut"], "bo")
+  expect mine.send("COMMIT EXCEPT small").starts_with("ERR stale cut 1 can no longer be made")
+  expect mine.send("REFRESH") == "OK dropped=1 cuts=0 tonnes=0.000 breaches=tonnes-low"
+}
+
+test "a withdrawal can open a face, and makes room for a layer" {
+  var mine = site.after(["PILE north 3", "ORDER cape tonnes=1/2/3 fe=61/62/63", "BEGIN cape"])
+  for lot in 1..=250 { mine.accepts(["DEPOSIT {lot} north 2 3 2 {lean}"]) }
+  mine.accepts(["DEPOSIT 251 north 1 1 1 {lean}"])
+  expect mine.send("CUT face north 2 1").starts_with("ERR buried ")
+  mine.accepts(["WITHDRAW 251 typo", "CUT face north 2 1"])
+  mine.accepts(["WITHDRAW 7 typo", "DEPOSIT 252 north 2 3 2 {lean}"])
+}

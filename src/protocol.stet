@@ -54,6 +54,8 @@ pub fn parse(line: [u8]) -> Request {
         parse_reason(words[7..], "an assay"),
       )
     )
+    ["WITHDRAW", lot, ..] =>
+      :command(:withdraw(parse_lot(lot), parse_reason(words[2..], "a withdrawal")))
     ["ORDER", shipment, tonnes, _, ..] =>
       :command(:order(parse_name(shipment), parse_target(tonnes, words[3..])))
     ["PILES"] => :query(:piles)
@@ -92,6 +94,7 @@ table usage(command: Str) -> Str? {
   "PILE"      => "PILE name stations"
   "DEPOSIT"   => "DEPOSIT lot pile first last tonnes fe=% sio2=% al2o3=% p=%"
   "ASSAY"     => "ASSAY lot n fe=% sio2=% al2o3=% p=% reason"
+  "WITHDRAW"  => "WITHDRAW lot reason"
   "ORDER"     => "ORDER shipment tonnes=low/aim/high analyte=low/aim/high..."
   "PILES"     => "PILES"
   "STATIONS"  => "STATIONS pile"

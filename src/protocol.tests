@@ -4,6 +4,7 @@ const sample_lines: [Str] = [
   "PILE south 100",
   "DEPOSIT 3 north 1 3 300 fe=60 sio2=6 al2o3=3 p=0.1",
   "ASSAY 1 1 fe=61 sio2=5 al2o3=3 p=0.1 lab sheet",
+  "WITHDRAW 2 wrong pile",
   "ORDER pier tonnes=1/2/3 fe=61/62/63 p=0/0/1",
   "LAYERS north 1",
   "LOT 1",

@@ -98,6 +98,7 @@ fn describe_lot(state: State, id: LotId) -> Text {
   blend = ore.mix([ore.Cell { lot: id, tonnes: deposit.tonnes, grade: lot.grade() }])
   "pile={deposit.pile} first={deposit.first} last={deposit.last} {blend.describe()} "
     + lot.signature.describe()
+    + if lot.withdrawal is none { "" } else { " withdrawn" }
 }
 
 fn list_shipments(state: State, after: Name?) -> List<Text> {

@@ -14,6 +14,8 @@ pub type Code =
   | empty      // There's no ore to commit.
   | limits     // The blend is outside its limits, and no exception was given.
   | needless   // An exception was given for a blend that's within its limits.
+  | shipped    // A committed shipment has some of the lot.
+  | withdrawn  // The lot has been taken back.
   | full       // One of the server's size limits has been reached.
 
 pub data Refusal { code: Code, explanation: Text }

@@ -49,6 +49,14 @@ pub fn Stack.regrade(edit self, lot: LotId, grade: Grade) {
   @layers = @layers.map(cell => if cell.lot == lot { Cell { ..cell, grade } } else { cell })
 }
 
+// Takes out a lot's ore as if it had never been deposited, and returns its weight.
+pub fn Stack.withdraw(edit self, lot: LotId) -> Tonnes {
+  tonnes = ore.weigh(@layers.filter(cell => cell.lot == lot))
+  @layers.retain(cell => cell.lot != lot)
+  @deposited -= tonnes
+  tonnes
+}
+
 // The kilograms of one lot and grade among some cells.
 pub spec fn held(cells: [Cell], lot: LotId, grade: Grade) -> Int {
   cells.sum(cell => if cell.lot == lot and cell.grade == grade { cell.tonnes.units } else { 0 })

@@ -2,7 +2,7 @@
 import server/saved_state
 import server/store
 import ./ledger
-import ./lot { Assay, AssayNumber, Lot }
+import ./lot { Assay, AssayNumber, Lot, Withdrawal }
 import ./ore { Cell, Grade }
 import ./refusal { Refusal }
 import ./sequence
@@ -33,7 +33,7 @@ pub State is saved_state.Stored {
     deposits_add_up = tx.keeps_rule(
       "the stations were given what the lots weigh",
       after.yard.stacks.total_change(before.yard.stacks, kilograms_deposited)
-        == after.lots.total_change(before.lots, lot => lot.deposit.tonnes.units),
+        == after.lots.total_change(before.lots, lot => lot.tonnes().units),
     )
     proved require deposits_add_up
 
@@ -90,7 +90,7 @@ pub State is saved_state.Stored {
 type Tally = Map<(Name, Int), Map<(LotId, Grade), Int>>
 
 // Whether each cell went up by what a new lot lays there, went down by what the new cuts claim of
-// it, and took the grade of its lot's new assay.
+// it, took the grade of its lot's new assay, and lost all that a newly withdrawn lot had laid.
 fn cells_balance(before: State, after: State) -> Bool {
   var unexplained = Tally()
   _ = after.yard.stacks.all_changes(before.yard.stacks, (place, was, now) => {
@@ -110,7 +110,9 @@ fn cells_balance(before: State, after: State) -> Bool {
   _ = after.lots.all_changes(before.lots, (id, was, now) => {
     if now is some(lot) {
       if was is none {
-        tally_lot(edit unexplained, id, lot.deposit)
+        tally_lot(edit unexplained, id, lot.deposit, -1)
+      } else if lot.withdrawal is not none {
+        tally_lot(edit unexplained, id, Deposit { ..lot.deposit, grade: lot.grade() }, 1)
       } else {
         tally_assay(edit unexplained, before.yard, lot)
       }
@@ -130,11 +132,11 @@ fn tally(edit totals: Tally, place: (Name, Int), cells: [Cell], sign: Int) {
 }
 
 // This works out the shares in its own way, so that a slip in `Yard.deposit` isn't repeated here.
-fn tally_lot(edit totals: Tally, lot: LotId, deposit: Deposit) {
+fn tally_lot(edit totals: Tally, lot: LotId, deposit: Deposit, sign: Int) {
   count = deposit.last - deposit.first + 1
   for at in 0..count {
     edit station = totals.get_or_insert((deposit.pile, deposit.first + at), Map())
-    station.get_or_insert((lot, deposit.grade), 0) -= (deposit.tonnes.units + at) / count
+    station.get_or_insert((lot, deposit.grade), 0) += sign * ((deposit.tonnes.units + at) / count)
   }
 }
 
@@ -172,6 +174,13 @@ pub fn State.record_assay(edit self, id: LotId, number: AssayNumber, assay: Assa
   var lot = @lot(id)
   lot.add_assay(number, assay)
   @yard.regrade(lot.deposit, assay.grade)
+  @lots.put(id, lot)
+}
+
+pub fn State.record_withdrawal(edit self, id: LotId, withdrawal: Withdrawal) {
+  var lot = @lot(id)
+  lot.withdraw(withdrawal)
+  @yard.withdraw(lot.deposit)
   @lots.put(id, lot)
 }
 

@@ -123,3 +123,41 @@ test "an assay can't be erased or rewritten, even if the grade stays the same" {
   after.lots.put(LotId(1), lot)
   expect not site.keeps_rules(before, after)
 }
+
+const mistake = Withdrawal { reason: "typo", signature: signed }
+
+// Lays `third_lot`, and returns whether the rules then allow an edit.
+fn is_allowed_after_deposit(make_edit: fn(edit State) fails Refusal) -> Bool {
+  var before = site.with_layered_pile().state
+  before.record_deposit(third_lot, signed)
+  var after = copy before
+  make_edit(edit after)
+  site.keeps_rules(before, after)
+}
+
+test "a withdrawal needs both its record and the loss of its own ore" {
+  expect is_allowed_after_deposit(state => state.record_withdrawal(third_lot.lot, mistake))
+  expect not is_allowed_after_deposit(state => state.yard.withdraw(third_lot))
+  expect not is_allowed_after_deposit(state => {
+    _ = state.lots.update(third_lot.lot, lot => lot.withdraw(mistake))
+  })
+
+  // Lots 1 and 2 weigh the same, so the totals agree.
+  expect not is_allowed_after_deposit(state => {
+    _ = state.lots.update(LotId(1), lot => lot.withdraw(mistake))
+    state.yard.withdraw(state.lot(LotId(2)).deposit)
+  })
+}
+
+test "a withdrawn lot's record is closed" {
+  var before = site.with_layered_pile().state
+  before.record_withdrawal(LotId(1), mistake)
+  var lot = before.lot(LotId(1))
+  match each(0..3) {
+    0 => lot.withdrawal = none
+    1 => lot.withdrawal = Withdrawal { ..mistake, reason: "another" }
+    else => lot.assays.push(late_assay)
+  }
+
+  expect not lot.extends(before.lot(LotId(1)))
+}

@@ -143,6 +143,19 @@ pub fn Yard.regrade(edit self, deposit: Deposit, grade: Grade) {
   }
 }
 
+// Takes back a deposit, which has to be all there. If this fails, discard the Yard.
+pub fn Yard.withdraw(edit self, deposit: Deposit) {
+  var missing: Tonnes = deposit.tonnes
+  for station in deposit.first..deposit.last + 1 {
+    _ = @stacks.update((deposit.pile, station), stack => { missing -= stack.withdraw(deposit.lot) })
+  }
+
+  // Only a commit takes part of a lot out of the yard.
+  if missing != 0 {
+    fail Refusal(:shipped, "{missing} tonnes of it have been shipped")
+  }
+}
+
 // ## Cuts
 
 pub spec fn Yard.layers_at(self, pile: Name, station: Int) -> [Cell] {
