@@ -125,3 +125,22 @@ test "a withdrawal can open a face, and makes room for a layer" {
   mine.accepts(["WITHDRAW 251 typo", "CUT face north 2 1"])
   mine.accepts(["WITHDRAW 7 typo", "DEPOSIT 252 north 2 3 2 {lean}"])
 }
+
+test "a lot's history has every grade that it has had, and who gave it" {
+  var mine = site.with_layered_pile()
+  mine.accepts(["ASSAY 1 1 fe=61.001 sio2=5 al2o3=0 p=0.009 lab  sheet 41"], "bo")
+  mine.accepts(["ASSAY 1 2 {lean} umpire"])
+  mine.accepts(["WITHDRAW 1 wrong pile"], "cy")
+  at = "at=1970-01-01T00:00:00.000Z"
+  expect mine.send("HISTORY 1") == """
+    LIST 4
+    deposit fe=60.0000 sio2=6.0000 al2o3=3.0000 p=0.1000 by=ann {at}
+    assay 1 fe=61.0010 sio2=5.0000 al2o3=0.0000 p=0.0090 by=bo {at} reason=lab sheet 41
+    assay 2 fe=60.0000 sio2=6.0000 al2o3=3.0000 p=0.1000 by=ann {at} reason=umpire
+    withdrawn by=cy {at} reason=wrong pile
+    """
+  expect mine.send("HISTORY 2")
+    == "LIST 1\ndeposit fe=64.0000 sio2=2.0000 al2o3=1.0000 p=0.0600 by=ann {at}"
+  expect mine.send("HISTORY 9") == "ERR missing there is no lot 9"
+  expect mine.send("HISTORY") == "ERR bad usage: HISTORY lot"
+}

@@ -58,6 +58,16 @@ pub fn mix(cells: [Cell]) -> Blend { Blend {}.plus(cells) }
 
 type ShownPercent = Decimal(4)
 
+pub fn Grade.describe(self) -> Text {
+  words = Analyte.all.map(analyte => {
+    percent = ShownPercent.from_decimal(@percent(analyte), :half_even)
+      else panic("a grade is at most 100 percent")
+    "{analyte.name}={percent}"
+  })
+
+  words.join(" ")
+}
+
 // An empty blend has no grade, so it shows only its tonnes.
 pub fn Blend.describe(self) -> Text {
   var text = "tonnes={@tonnes}"

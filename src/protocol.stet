@@ -62,6 +62,7 @@ pub fn parse(line: [u8]) -> Request {
     ["STATIONS", pile] => :survey(:stations(parse_name(pile)))
     ["LAYERS", pile, station] => :survey(:layers(parse_name(pile), parse_station(station)))
     ["LOT", lot] => :query(:lot(parse_lot(lot)))
+    ["HISTORY", lot] => :query(:history(parse_lot(lot)))
     ["SHIPMENTS"] => :query(:shipments(none))
     ["SHIPMENTS", after] => :query(:shipments(parse_name(after)))
     ["SHIPMENT", name] => :query(:shipment(parse_name(name)))
@@ -100,6 +101,7 @@ table usage(command: Str) -> Str? {
   "STATIONS"  => "STATIONS pile"
   "LAYERS"    => "LAYERS pile station"
   "LOT"       => "LOT lot"
+  "HISTORY"   => "HISTORY lot"
   "SHIPMENTS" => "SHIPMENTS [after]"
   "SHIPMENT"  => "SHIPMENT shipment"
   "CUTS"      => "CUTS shipment"

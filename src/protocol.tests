@@ -8,6 +8,7 @@ const sample_lines: [Str] = [
   "ORDER pier tonnes=1/2/3 fe=61/62/63 p=0/0/1",
   "LAYERS north 1",
   "LOT 1",
+  "HISTORY 1",
   "SHIPMENTS cape",
   "SOURCES cape 1",
   "CUT face north 1 5",

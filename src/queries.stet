@@ -1,4 +1,5 @@
 // The commands that only read the records.
+import ./lot { Lot }
 import ./ore
 import ./refusal { Refusal }
 import ./shipment { Shipment }
@@ -13,6 +14,7 @@ const shipments_per_page = 100
 pub type Query =
   | piles
   | lot(LotId)
+  | history(LotId)
   | shipments(after: Name?)
   | shipment(Name)
   | cuts(shipment: Name)
@@ -26,6 +28,7 @@ pub fn answer(state: State, query: Query) -> Text {
   match query {
     :piles => listing(state.yard.piles.all().keys().map(pile => describe_pile(state.yard, pile)))
     :lot(id) => "OK {describe_lot(state, id)}"
+    :history(id) => listing(list_history(state.lot(id)))
     :shipments(after) => listing(list_shipments(state, after))
     :shipment(name) => listing(list_record(state.shipment(name)))
     :cuts(name) => {
@@ -99,6 +102,21 @@ fn describe_lot(state: State, id: LotId) -> Text {
   "pile={deposit.pile} first={deposit.first} last={deposit.last} {blend.describe()} "
     + lot.signature.describe()
     + if lot.withdrawal is none { "" } else { " withdrawn" }
+}
+
+fn list_history(lot: Lot) -> List<Text> {
+  var lines: List<Text> = ["deposit {lot.deposit.grade.describe()} {lot.signature.describe()}"]
+  for at, assay in lot.assays {
+    lines.push(
+      "assay {at + 1} {assay.grade.describe()} {assay.signature.describe()} reason={assay.reason}"
+    )
+  }
+
+  if lot.withdrawal is some(withdrawal) {
+    lines.push("withdrawn {withdrawal.signature.describe()} reason={withdrawal.reason}")
+  }
+
+  lines
 }
 
 fn list_shipments(state: State, after: Name?) -> List<Text> {
