@@ -2,7 +2,7 @@
 import ./lot { Lot }
 import ./ore
 import ./refusal { Refusal }
-import ./shipment { Shipment }
+import ./restatement { is_offspec, restate }
 import ./state { State }
 import ./target
 import ./trial { Step }
@@ -30,7 +30,7 @@ pub fn answer(state: State, query: Query) -> Text {
     :lot(id) => "OK {describe_lot(state, id)}"
     :history(id) => listing(list_history(state.lot(id)))
     :shipments(after) => listing(list_shipments(state, after))
-    :shipment(name) => listing(list_record(state.shipment(name)))
+    :shipment(name) => listing(list_record(state, name))
     :cuts(name) => {
       _ = state.shipment(name)
       listing(list_steps(state.steps.all().under(name).values()))
@@ -120,19 +120,25 @@ fn list_history(lot: Lot) -> List<Text> {
 }
 
 fn list_shipments(state: State, after: Name?) -> List<Text> {
-  state.shipments.all()
-    .after(after else "")
-    .limit(shipments_per_page)
-    .map(row => "{row.key()} {row.value().status()}")
+  state.shipments.all().after(after else "").limit(shipments_per_page).map(row => {
+    (name, shipment) = (row.key(), row.value())
+    "{name} {shipment.status()}" + if is_offspec(state, name, shipment) { " offspec" } else { "" }
+  })
 }
 
-fn list_record(shipment: Shipment) -> List<Text> {
+fn list_record(state: State, name: Name) -> List<Text> {
+  shipment = state.shipment(name)
   var lines: List<Text> = ["target {shipment.target.describe()}"]
   load = shipment.load else return lines
   lines.push("committed {load.blend.describe()} {load.signature.describe()}")
   if load.exception is some(reason) {
     breaches = target.describe_breaches(shipment.target.breaches(load.blend))
     lines.push("exception breaches={breaches} reason={reason}")
+  }
+
+  restated = restate(state, name)
+  if restated.is_regraded {
+    lines.push("restated {target.describe_blend(restated.blend, shipment.target)}")
   }
 
   lines

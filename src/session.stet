@@ -1,13 +1,12 @@
 // One controller's session, which may have a trial in progress. Nothing here waits.
 import ./commands { Command }
 import ./ledger
-import ./ore { Blend }
 import ./protocol { Request, TrialRequest }
 import ./queries
 import ./ranking
 import ./refusal { Refusal }
 import ./state { State }
-import ./target { Target }
+import ./target { describe_blend, Target }
 import ./trial { Trial }
 
 pub type Session { trial: Trial? = none }
@@ -112,8 +111,4 @@ fn describe_candidate(candidate: ranking.Candidate, order: Target) -> Text {
   miss = target.describe_miss(candidate.distance.worst)
   "{cut.method.name} {cut.pile} {cut.station} {cut.tonnes} miss={miss} "
     + describe_blend(candidate.blend, order)
-}
-
-fn describe_blend(blend: Blend, order: Target) -> Text {
-  "{blend.describe()} breaches={target.describe_breaches(order.breaches(blend))}"
 }

@@ -134,6 +134,10 @@ pub fn describe_breaches(breaches: [Breach]) -> Text {
   names.join(",")
 }
 
+pub fn describe_blend(blend: Blend, order: Target) -> Text {
+  "{blend.describe()} breaches={describe_breaches(order.breaches(blend))}"
+}
+
 pub fn Target.describe(self) -> Text {
   var text = "tonnes={@tonnes.low}/{@tonnes.aim}/{@tonnes.high}"
   for limits in @grades {
