@@ -63,6 +63,8 @@ pub fn parse(line: [u8]) -> Request {
     ["LAYERS", pile, station] => :survey(:layers(parse_name(pile), parse_station(station)))
     ["LOT", lot] => :query(:lot(parse_lot(lot)))
     ["HISTORY", lot] => :query(:history(parse_lot(lot)))
+    ["TRACE", lot] => :query(:trace(parse_lot(lot), none))
+    ["TRACE", lot, after] => :query(:trace(parse_lot(lot), parse_name(after)))
     ["SHIPMENTS"] => :query(:shipments(none))
     ["SHIPMENTS", after] => :query(:shipments(parse_name(after)))
     ["SHIPMENT", name] => :query(:shipment(parse_name(name)))
@@ -102,6 +104,7 @@ table usage(command: Str) -> Str? {
   "LAYERS"    => "LAYERS pile station"
   "LOT"       => "LOT lot"
   "HISTORY"   => "HISTORY lot"
+  "TRACE"     => "TRACE lot [after]"
   "SHIPMENTS" => "SHIPMENTS [after]"
   "SHIPMENT"  => "SHIPMENT shipment"
   "CUTS"      => "CUTS shipment"

@@ -9,6 +9,7 @@ const sample_lines: [Str] = [
   "LAYERS north 1",
   "LOT 1",
   "HISTORY 1",
+  "TRACE 1 cape",
   "SHIPMENTS cape",
   "SOURCES cape 1",
   "CUT face north 1 5",

@@ -15,6 +15,7 @@ pub type Query =
   | piles
   | lot(LotId)
   | history(LotId)
+  | trace(lot: LotId, after: Name?)
   | shipments(after: Name?)
   | shipment(Name)
   | cuts(shipment: Name)
@@ -29,6 +30,10 @@ pub fn answer(state: State, query: Query) -> Text {
     :piles => listing(state.yard.piles.all().keys().map(pile => describe_pile(state.yard, pile)))
     :lot(id) => "OK {describe_lot(state, id)}"
     :history(id) => listing(list_history(state.lot(id)))
+    :trace(id, after) => {
+      _ = state.lot(id)
+      listing(list_takers(state, id, after))
+    }
     :shipments(after) => listing(list_shipments(state, after))
     :shipment(name) => listing(list_record(state, name))
     :cuts(name) => {
@@ -117,6 +122,30 @@ fn list_history(lot: Lot) -> List<Text> {
   }
 
   lines
+}
+
+fn list_takers(state: State, id: LotId, after: Name?) -> List<Text> {
+  var lines = List<Text>()
+  for row in state.shipments.all().after(after else "") {
+    name = row.key()
+    took = tonnes_taken(state, name, id)
+    if took == 0 { continue }
+    blend = target.describe_blend(restate(state, name).blend, row.value().target)
+    lines.push("{name} took={took} {blend}")
+    if lines.size == shipments_per_page { break }
+  }
+
+  lines
+}
+
+// A trace may look at every saved cut, so this reads them without copying.
+fn tonnes_taken(state: State, name: Name, id: LotId) -> Tonnes {
+  var tonnes: Tonnes = 0
+  for row in state.steps.all().under(name) {
+    tonnes += row.read(step => ore.weigh(step.cells.filter(cell => cell.lot == id)))
+  }
+
+  tonnes
 }
 
 fn list_shipments(state: State, after: Name?) -> List<Text> {

@@ -74,3 +74,33 @@ test "an exception covers only the breaches that were committed" {
     ]
   }
 }
+
+test "a trace adds up a lot over each committed shipment's cuts" {
+  var mine = with_cape_committed()
+  mine.accepts(["BEGIN dock", "CUT top north 2 30", "ASSAY 1 1 fe=57 sio2=6 al2o3=3 p=0.1 lab"])
+  cape =
+    "cape took=100.000 tonnes=200.000 fe=60.5000 sio2=4.0000 al2o3=2.0000 p=0.0800 breaches=fe-low"
+  expect mine.send("TRACE 2") == "LIST 1\n{cape}"
+
+  mine.accepts(["COMMIT EXCEPT small"])
+  dock = "dock took=30.000 tonnes=30.000 fe=64.0000 sio2=2.0000 al2o3=1.0000 p=0.0600 "
+    + "breaches=tonnes-low,fe-high"
+  expect mine.send("TRACE 2") == "LIST 2\n{cape}\n{dock}"
+  expect mine.send("TRACE 2 {each("cape", "d")}") == "LIST 1\n{dock}"
+  expect mine.send("TRACE 1") == "LIST 1\n{cape}"
+  expect mine.send("TRACE 9") == "ERR missing there is no lot 9"
+  expect mine.send("TRACE 9 Cape").starts_with("ERR bad ")
+}
+
+test "a trace's page has a hundred takers, however many other shipments are between them" {
+  var mine = site.with_layered_pile()
+  mine.accepts(["DEPOSIT 3 north 2 2 200 {rich}"])
+  for n in 100..=301 {
+    mine.accepts(["ORDER s{n} tonnes=0.1/0.1/0.1 fe=63/64/65", "BEGIN s{n}"])
+    mine.accepts(["CUT top north {1 + n % 2} 0.1", "COMMIT"])
+  }
+
+  first_page = mine.send("TRACE 3").lines().map(line => copy line.cut(' ').0)
+  expect first_page.size == 101 and first_page[1] == "s101" and first_page[100] == "s299"
+  expect mine.send("TRACE 3 s299").starts_with("LIST 1\ns301 took=0.100 ")
+}
