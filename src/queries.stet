@@ -2,7 +2,7 @@
 import ./lot { Lot }
 import ./ore
 import ./refusal { Refusal }
-import ./restatement { is_offspec, restate }
+import ./restatement { Restater }
 import ./state { State }
 import ./target
 import ./trial { Step }
@@ -125,12 +125,12 @@ fn list_history(lot: Lot) -> List<Text> {
 }
 
 fn list_takers(state: State, id: LotId, after: Name?) -> List<Text> {
-  var lines = List<Text>()
+  var lines = List<Text>(), restater = Restater(state)
   for row in state.shipments.all().after(after else "") {
     name = row.key()
     took = tonnes_taken(state, name, id)
     if took == 0 { continue }
-    blend = target.describe_blend(restate(state, name).blend, row.value().target)
+    blend = target.describe_blend(restater.restate(name).blend, row.value().target)
     lines.push("{name} took={took} {blend}")
     if lines.size == shipments_per_page { break }
   }
@@ -138,7 +138,6 @@ fn list_takers(state: State, id: LotId, after: Name?) -> List<Text> {
   lines
 }
 
-// A trace may look at every saved cut, so this reads them without copying.
 fn tonnes_taken(state: State, name: Name, id: LotId) -> Tonnes {
   var tonnes: Tonnes = 0
   for row in state.steps.all().under(name) {
@@ -149,9 +148,11 @@ fn tonnes_taken(state: State, name: Name, id: LotId) -> Tonnes {
 }
 
 fn list_shipments(state: State, after: Name?) -> List<Text> {
+  var restater = Restater(state)
   state.shipments.all().after(after else "").limit(shipments_per_page).map(row => {
     (name, shipment) = (row.key(), row.value())
-    "{name} {shipment.status()}" + if is_offspec(state, name, shipment) { " offspec" } else { "" }
+    flag = if restater.is_offspec(name, shipment) { " offspec" } else { "" }
+    "{name} {shipment.status()}{flag}"
   })
 }
 
@@ -165,7 +166,8 @@ fn list_record(state: State, name: Name) -> List<Text> {
     lines.push("exception breaches={breaches} reason={reason}")
   }
 
-  restated = restate(state, name)
+  var restater = Restater(state)
+  restated = restater.restate(name)
   if restated.is_regraded {
     lines.push("restated {target.describe_blend(restated.blend, shipment.target)}")
   }

@@ -169,11 +169,6 @@ pub fn State.lot(self, id: LotId) -> Lot {
   @lots.get(id) else fail Refusal(:missing, "there is no lot {id}")
 }
 
-// Today's grade of a lot that some ore came from.
-pub fn State.grade_of(self, id: LotId) -> Grade {
-  @lots.read(id, lot => lot.grade()) else panic("all ore comes from a recorded lot")
-}
-
 // Only the ore in the yard is regraded. A saved cut keeps the grades that it was committed with.
 pub fn State.record_assay(edit self, id: LotId, number: AssayNumber, assay: Assay) {
   var lot = @lot(id)
