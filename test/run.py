@@ -4,49 +4,13 @@
 The test runner sets PROGRAM and PORT. PILES is how many piles to fill to their limits.
 """
 import os
-import socket
-import subprocess
 import time
 from concurrent.futures import ThreadPoolExecutor
 
-PORT = int(os.environ["PORT"])
+from harness import Client, start
+
 PILES = int(os.environ.get("PILES", "1"))
-TOKEN = os.urandom(16).hex()
 STATIONS, LAYERS, CUTS = 100, 250, 1000
-
-
-def start():
-    server = subprocess.Popen(
-        [os.environ["PROGRAM"], "--listen", f"127.0.0.1:{PORT}", "--data", "data"],
-        env={**os.environ, "CONTROLLERS": f"ann:{TOKEN}"},
-        stdout=subprocess.PIPE,
-    )
-    assert server.stdout.readline().startswith(b"listening")
-    return server
-
-
-class Client:
-    def __init__(self):
-        self.stream = socket.create_connection(("127.0.0.1", PORT), timeout=120).makefile("rw")
-        self.accepts(f"LOGIN {TOKEN}")
-
-    def send(self, request):
-        """Returns the lines of a listing, or else the one line of the reply."""
-        print(request, file=self.stream, flush=True)
-        reply = self.stream.readline().strip()
-        if reply.startswith("LIST "):
-            return [self.stream.readline().strip() for _ in range(int(reply[5:]))]
-        return reply
-
-    def accepts(self, request):
-        reply = self.send(request)
-        assert reply.startswith("OK"), (request, reply)
-
-    def timed(self, request):
-        began = time.monotonic()
-        reply = self.send(request)
-        print(f"{request}: {time.monotonic() - began:.3f} s")
-        return reply
 
 
 def fifty_rivals_share_ore_for_ten():

@@ -1,0 +1,45 @@
+"""Starts the built server and talks to it, for the scripts beside this one.
+
+The test runner sets PROGRAM and PORT.
+"""
+import os
+import socket
+import subprocess
+import time
+
+PORT = int(os.environ["PORT"])
+TOKEN = os.urandom(16).hex()
+
+
+def start():
+    server = subprocess.Popen(
+        [os.environ["PROGRAM"], "--listen", f"127.0.0.1:{PORT}", "--data", "data"],
+        env={**os.environ, "CONTROLLERS": f"ann:{TOKEN}"},
+        stdout=subprocess.PIPE,
+    )
+    assert server.stdout.readline().startswith(b"listening")
+    return server
+
+
+class Client:
+    def __init__(self):
+        self.stream = socket.create_connection(("127.0.0.1", PORT), timeout=120).makefile("rw")
+        self.accepts(f"LOGIN {TOKEN}")
+
+    def send(self, request):
+        """Returns the lines of a listing, or else the one line of the reply."""
+        print(request, file=self.stream, flush=True)
+        reply = self.stream.readline().strip()
+        if reply.startswith("LIST "):
+            return [self.stream.readline().strip() for _ in range(int(reply[5:]))]
+        return reply
+
+    def accepts(self, request):
+        reply = self.send(request)
+        assert reply.startswith("OK"), (request, reply)
+
+    def timed(self, request):
+        began = time.monotonic()
+        reply = self.send(request)
+        print(f"{request}: {time.monotonic() - began:.3f} s")
+        return reply
