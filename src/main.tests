@@ -444,3 +444,88 @@ test "lots are corrected before and after they're shipped" {
       """)
   })
 }
+
+const late_assay = "ASSAY 1 1 fe=60 sio2=4 al2o3=2 p=0.1 lab"
+
+// What a correction of lot 1 changes, without the times.
+fn view_of_lot(connection: Str) -> List<Text> {
+  ["HISTORY 1", "STATIONS north", "PILES"].map(request => outline(send(connection, request)))
+}
+
+test "whatever fails, a correction is whole or absent, is kept if confirmed, and counts once" {
+  with_server(() => {
+    (correction, repeated, station) = each(
+      (late_assay, "ERR exists ", "layers=1 tonnes=100.000 fe=60.0000 "),
+      ("WITHDRAW 1 typo", "ERR withdrawn ", "layers=0 "),
+    )
+    begin_rival_trials("cape", "dock")
+    expect send("bo", "ABORT") == "OK"
+    before = view_of_lot("bo")
+    first_reply = simulate(() => send("ann", correction))
+
+    sign_in("cy")
+    between = view_of_lot("cy")
+    second_reply = send("cy", correction)
+    after = view_of_lot("cy")
+    if second_reply == "OK" {
+      expect between == before and first_reply != "OK"
+    } else {
+      expect between == after and second_reply.starts_with(repeated)
+      expect not first_reply.starts_with("ERR down")
+    }
+
+    expect after[0].starts_with("LIST 2\n") and after[1].count(station) == 2
+  })
+}
+
+test "of two assays with the same number, one is saved whole" {
+  with_server(() => {
+    begin_rival_trials("cape", "dock")
+    (anns, bos) = simulate(
+      only: [],
+      () => tasks.all(
+        () => send("ann", late_assay),
+        () => send("bo", "ASSAY 1 1 fe=64 sio2=4 al2o3=2 p=0.1 lab"),
+      ),
+    )
+    expect [anns, bos].sorted() == ["ERR exists lot 1 already has an assay 1", "OK"]
+    (iron, winner) = if anns == "OK" { (60, "ann") } else { (64, "bo") }
+    expect outline(send("ann", "HISTORY 1")).lines()[2..]
+      == ["assay 1 fe={iron}.0000 sio2=4.0000 al2o3=2.0000 p=0.1000 by={winner} at=… reason=lab"]
+    expect send("ann", "ABORT") == "OK"
+    expect send("ann", "STATIONS north").count(" fe={iron}.0000 ") == 2
+  })
+}
+
+test "an assay that races with a commit either stops it or flags it" {
+  with_server(() => {
+    begin_rival_trials("cape", "dock")
+    (committed, assayed) =
+      simulate(only: [], () => tasks.all(() => send("ann", "COMMIT"), () => send("bo", late_assay)))
+    expect assayed == "OK"
+    if committed.starts_with("OK cuts=2 tonnes=200.000 fe=62.0000 ") {
+      expect send("bo", "SHIPMENTS") == "LIST 2\ncape committed offspec\ndock open"
+    } else {
+      expect committed == "ERR stale cut 1 would now take different ore"
+      expect send("bo", "SHIPMENTS") == "LIST 2\ncape open\ndock open"
+    }
+  })
+}
+
+test "a lot is never both withdrawn and shipped" {
+  with_server(() => {
+    begin_rival_trials("cape", "dock")
+    (committed, withdrawn) = simulate(
+      only: [],
+      () => tasks.all(() => send("ann", "COMMIT"), () => send("bo", "WITHDRAW 1 typo")),
+    )
+    if withdrawn == "OK" {
+      expect committed.starts_with("ERR stale ")
+      expect send("bo", "PILES")
+        == "LIST 1\nnorth stations=2 deposited=0.000 remaining=0.000 reclaimed=0.000"
+    } else {
+      expect committed.starts_with("OK cuts=2 ") and withdrawn.starts_with("ERR shipped ")
+      expect send("bo", "PILES") == emptied
+    }
+  })
+}
