@@ -7,6 +7,8 @@ type Place = Int where 1 <= it <= 3
 type Kilograms = Int where 1 <= it <= 6
 type Iron = Int where 59 <= it <= 65
 type Level = Int where 0 <= it <= 3
+type LotNumber = Int where 0 <= it <= 15
+type AssayNumber = Int where 1 <= it <= 3
 type Who = ann | bo
 type Mark = one | two
 
@@ -16,6 +18,8 @@ data Dig { is_face: Bool, pile: Pile, station: Place, kilograms: Kilograms }
 type Action =
   | deposit(pile: Pile, station: Place, kilograms: Kilograms, assay: Assay)
   | spread(pile: Pile, first: Place, last: Place, kilograms: Kilograms, assay: Assay)
+  | assay(lot: LotNumber, number: AssayNumber, assay: Assay)
+  | withdraw(lot: LotNumber)
   | cut(Dig)
   | follow_ranking(bite: Kilograms)
   | savepoint(Mark)
@@ -28,7 +32,16 @@ type Action =
 data Grain { lot: Int, grade: [Int; 4] }
 type Piles = List<List<List<Grain>>>
 data Plan { shipment: Text, digs: List<(Dig, List<Grain>)> = [], marks: Map<Text, Int> = Map() }
-data Model { piles: Piles, deposited: [Int; 2] = [0, 0], shipped: [Int; 2] = [0, 0] }
+data Lot { grades: List<[Int; 4]>, is_withdrawn: Bool = false }
+data Sailed { shipment: Text, grains: List<Grain> }
+
+data Model {
+  piles: Piles,
+  deposited: [Int; 2] = [0, 0],
+  shipped: [Int; 2] = [0, 0],
+  lots: Map<Int, Lot> = Map(),
+  sailed: List<Sailed> = [],
+}
 
 const analytes: [Str] = ["fe", "sio2", "al2o3", "p"]
 
@@ -183,6 +196,40 @@ fn Model.lay(edit self, pile: Pile, first: Place, last: Place, kilograms: Int, g
   }
 
   @deposited[Int(pile)] += kilograms
+  @lots[grain.lot] = Lot { grades: [grain.grade] }
+}
+
+fn Model.lot_to_correct(self, lot: Int) -> Lot {
+  record = @lots.get(lot) else fail Refused { code: "missing" }
+  if record.is_withdrawn { fail Refused { code: "withdrawn" } }
+  record
+}
+
+fn Model.assay(edit self, lot: Int, number: Int, grade: [Int; 4]) {
+  grades = @lot_to_correct(lot).grades
+  if number < grades.size { fail Refused { code: "exists" } }
+  if number > grades.size { fail Refused { code: "missing" } }
+  @lots[lot] = Lot { grades: grades + [grade] }
+  @piles = @piles.map(pile => pile.map(station => @at_todays_grades(station)))
+}
+
+fn Model.at_todays_grades(self, grains: [Grain]) -> List<Grain> {
+  grains.map(grain => {
+    Grain { ..grain, grade: @lots.get(grain.lot)?.grades.last() else panic("it was laid") }
+  })
+}
+
+fn Model.withdraw(edit self, lot: Int) {
+  record = @lot_to_correct(lot)
+  if @sailed.any(ship => ship.grains.any(grain => grain.lot == lot)) {
+    fail Refused { code: "shipped" }
+  }
+
+  @lots[lot] = Lot { ..record, is_withdrawn: true }
+  for at in 0..2 {
+    @deposited[at] -= @piles[at].sum(station => station.count(grain => grain.lot == lot))
+    for edit station in @piles[at] { station.retain(grain => grain.lot != lot) }
+  }
 }
 
 // Takes an action in the model, and fails if the server should refuse it.
@@ -192,6 +239,8 @@ fn Model.act(edit self, edit plan: Plan, action: Action, lot: Int) {
       @lay(pile, station, station, kilograms, Grain { lot, grade: assay.grade() })
     :spread(pile, first, last, kilograms, assay) =>
       @lay(pile, first, last, kilograms, Grain { lot, grade: assay.grade() })
+    :assay(id, number, assay) => @assay(id, number, assay.grade())
+    :withdraw(id) => @withdraw(id)
     :cut(cut) => plan.digs.push((cut, @would_take(plan, cut)))
     :follow_ranking(_) => _ = @after(plan)
     :savepoint(mark) => plan.marks[mark.name] = plan.digs.size
@@ -216,13 +265,18 @@ fn Model.act(edit self, edit plan: Plan, action: Action, lot: Int) {
       if breaches(grains).is_empty() and has_exception { fail Refused { code: "needless" } }
       if not breaches(grains).is_empty() and not has_exception { fail Refused { code: "limits" } }
       @piles = piles
+      @sailed.push(Sailed { shipment: plan.shipment, grains })
       for (cut, _) in plan.digs { @shipped[Int(cut.pile)] += cut.kilograms }
     }
   }
 }
 
 fn deposit_words(kilograms: Int, assay: Assay) -> Text {
-  var text = thousandths(kilograms)
+  thousandths(kilograms) + grade_words(assay)
+}
+
+fn grade_words(assay: Assay) -> Text {
+  var text = ""
   for at, name in analytes { text.add(" {name}={thousandths(assay.grade()[at])}") }
   text
 }
@@ -233,6 +287,8 @@ fn request_for(action: Action, lot: Int) -> Text {
       "DEPOSIT {lot} {pile.name} {station} {station} {deposit_words(kilograms, assay)}"
     :spread(pile, first, last, kilograms, assay) =>
       "DEPOSIT {lot} {pile.name} {first} {last} {deposit_words(kilograms, assay)}"
+    :assay(id, number, assay) => "ASSAY {id} {number}{grade_words(assay)} lab"
+    :withdraw(id) => "WITHDRAW {id} typo"
     :cut(cut) => "CUT {cut.words()}"
     :follow_ranking(bite) => "RANK {thousandths(bite)}"
     :savepoint(mark) => "SAVEPOINT {mark.name}"
@@ -278,6 +334,35 @@ fn expect_on_record(edit mine: Site, plan: Plan, who: Str) {
   expect listed(mine.send("CUTS {plan.shipment}", "observer")) == cuts
 }
 
+fn expect_same_restatements(edit mine: Site, model: Model) {
+  var statuses = List<Text>(), traces = Map<Int, List<Text>>()
+  for ship in model.sailed.sorted_by(sailed => sailed.shipment) {
+    today = model.at_todays_grades(ship.grains)
+    restated = listed(mine.send("SHIPMENT {ship.shipment}", "observer"))
+      .filter(line => line.starts_with("restated "))
+    if today == ship.grains {
+      expect restated.is_empty()
+    } else {
+      expect restated == ["restated {judge(today)}"]
+    }
+
+    known = breaches(ship.grains)
+    status = if known.is_empty() { "committed" } else { "excepted" }
+    flag = if breaches(today).all(breach => known.has(breach)) { "" } else { " offspec" }
+    statuses.push("{ship.shipment} {status}{flag}")
+    for lot in Set.of(today.map(grain => grain.lot)) {
+      took = thousandths(today.count(grain => grain.lot == lot))
+      traces.get_or_insert(lot, []).push("{ship.shipment} took={took} {judge(today)}")
+    }
+  }
+
+  expect listed(mine.send("SHIPMENTS", "observer")).filter(line => not line.ends_with(" open"))
+    == statuses
+  for lot, _ in model.lots {
+    expect listed(mine.send("TRACE {lot}", "observer")) == (traces.get(lot) else [])
+  }
+}
+
 fn begin(edit mine: Site, shipment: Str, who: Str) -> Plan {
   mine.accepts(["ORDER {shipment} {limits}", "BEGIN {shipment}"], who)
   Plan { shipment }
@@ -302,6 +387,10 @@ fn compare(
   progress = "cuts={plan.digs.size} {judge(plan.grains())}"
   match action {
     :deposit(_, _, _, _) | :spread(_, _, _, _, _) => expect reply == "OK"
+    :assay(_, _, _) | :withdraw(_) => {
+      expect reply == "OK"
+      expect_same_restatements(edit mine, model)
+    }
     :cut(_) | :savepoint(_) | :roll_back(_) | :undo => expect reply == "OK {progress}"
     :refresh => expect reply == "OK dropped={cuts_before - plan.digs.size} {progress}"
     :commit(_) => {
@@ -343,7 +432,7 @@ const opening: List<(Who, Action)> = [
   (:bo, :cut(Dig { is_face: true, pile: :north, station: 1, kilograms: 4 })),
 ]
 
-fn compare_all(actions: [(Who, Action)]) {
+fn compare_all(actions: [(Who, Action)], min_sailed: Int = 0) {
   // South is made first, so that the order of making can't pass for the order of names.
   var mine = site.after(["PILE south 3", "PILE north 3"])
   var model = Model { piles: [[[], [], []], [[], [], []]] }
@@ -352,10 +441,28 @@ fn compare_all(actions: [(Who, Action)]) {
     compare(edit mine, edit model, edit plans[Int(who)], who.name, action, number)
     expect_same_piles(edit mine, model)
   }
+
+  expect model.sailed.size >= min_sailed
+  expect_same_restatements(edit mine, model)
 }
 
 test "two controllers get what the model says" (actions: List<(Who, Action)>) {
   compare_all(actions)
+}
+
+// Ann ships lots 3 and 4, and Bo ships lots 7 and 1. Ann's is too light, so it's excepted.
+const two_sailings: List<(Who, Action)> = [
+  (:ann, :undo),
+  (:ann, :cut(Dig { is_face: true, pile: :north, station: 1, kilograms: 2 })),
+  (:ann, :commit(true)),
+  (:bo, :undo),
+  (:bo, :cut(Dig { is_face: false, pile: :north, station: 3, kilograms: 1 })),
+  (:bo, :cut(Dig { is_face: false, pile: :south, station: 1, kilograms: 2 })),
+  (:bo, :commit(false)),
+]
+
+test "once ships have sailed, corrections do what the model says" (actions: List<(Who, Action)>) {
+  compare_all(two_sailings + actions, min_sailed: 2)
 }
 
 test "following the ranking to a commit gives what the model says, through its ties" {
