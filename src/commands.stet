@@ -31,6 +31,17 @@ pub fn run(edit state: State, command: Command, signature: Signature) -> Text {
     state.yard.has_gained(old state.yard, deposit)
   }
 
+  // A correction is saved as it was sent, under the name of whoever sent it.
+  claim if succeeds and command is :assay(id, number, grade, reason) {
+    state.lots.row(id) is some(lot)
+      and lot.assays.size == number
+      and lot.assays[number - 1] == Assay { grade, reason, signature }
+  }
+
+  claim if succeeds and command is :withdraw(id, reason) {
+    state.lots.row(id)?.withdrawal == Withdrawal { reason, signature }
+  }
+
   // A blend is held to the limits that were ordered, and only the controller can excuse it.
   claim if succeeds and command is :order(name, target) {
     state.shipments.row(name)?.target == target

@@ -1,6 +1,7 @@
 // How the saved records have to agree with each other, and with the ore in the yard. Only claims
 // use this, and `State.rules` has it proved of every change.
 import server/store
+import ./lot { Assay }
 import ./ore { Analyte, Blend, Grade }
 import ./sequence { can_be_dug, is_left_by }
 import ./stack { held }
@@ -11,13 +12,20 @@ import ./yard { Yard }
 
 // ## Each lot's ore
 
-// Where some ore was laid, and what it is. Layers never move, so this is the same for all its life.
-pub data Origin { pile: Name, station: Int, lot: LotId, grade: Grade }
+// Where some ore was laid, and what it is. Layers never move, but an assay can change their grade.
+// With no grade, this is all of the lot's ore at the station.
+pub data Origin { pile: Name, station: Int, lot: LotId, grade: Grade? }
 
-// The kilograms of it that its lot's record says were laid.
+// The kilograms that its lot's record says were laid there, and not taken back.
 spec fn laid(state: State, origin: Origin) -> Int {
-  deposit = state.lots.row(origin.lot)?.deposit else return 0
-  if deposit.grade == origin.grade { deposit.share_at(origin.pile, origin.station) } else { 0 }
+  lot = state.lots.row(origin.lot) else return 0
+  if lot.withdrawal is none { lot.deposit.share_at(origin.pile, origin.station) } else { 0 }
+}
+
+// The grade of a lot's latest assay, or else of its deposit.
+pub spec fn standing_grade(state: State, id: LotId) -> Grade? {
+  lot = state.lots.row(id) else return none
+  if lot.assays.size == 0 { lot.deposit.grade } else { lot.assays[lot.assays.size - 1].grade }
 }
 
 pub spec fn lying(yard: Yard, origin: Origin) -> Int {
@@ -34,10 +42,27 @@ pub spec fn claimed(cuts: store.Table<(Name, Int), Step>, origin: Origin) -> Int
   cuts.sum(step => claimed_by(step, origin))
 }
 
-// Each kilogram that was laid is still lying there, or else is claimed by one cut.
+// Whether no saved cut has any of a lot's ore.
+pub spec fn is_unclaimed(state: State, lot: LotId) -> Bool {
+  every pile: Name, station: Int {
+    claimed(state.steps, Origin { pile, station, lot, grade: none }) == 0
+  }
+}
+
+// Each kilogram that was laid is still lying there, or else is claimed by one cut. What's lying has
+// its lot's standing grade, and what's claimed has a grade that's in its lot's history.
+pub spec fn balances_at(state: State, origin: Origin) -> Bool {
+  (in_yard, in_cuts) = (lying(state.yard, origin), claimed(state.steps, origin))
+  grade = origin.grade else return in_yard + in_cuts == laid(state, origin)
+  (in_yard == 0 or standing_grade(state, origin.lot) == grade)
+    and (in_cuts == 0 or (state.lots.row(origin.lot) is some(lot) and lot.has_had(grade)))
+}
+
 pub spec fn balances(state: State) -> Bool {
-  every origin: Origin {
-    lying(state.yard, origin) + claimed(state.steps, origin) == laid(state, origin)
+  (every origin: Origin { balances_at(state, origin) }) and every id: LotId {
+    if state.lots.row(id) is some(lot) {
+      lot.deposit.lot == id and lot.deposit.first <= lot.deposit.last
+    }
   }
 }
 
@@ -47,6 +72,9 @@ pub proof fn new_state_balances() { claim balances(State.new()) }
 pub proof fn no_ore_is_claimed_twice(state: State, origin: Origin) {
   require balances(state)
   claim claimed(state.steps, origin) <= laid(state, origin)
+
+  grade_is_part(state, origin)
+  prove balances_at(state, Origin { ..origin, grade: none })
 }
 
 // Nor do any two saved cuts, even counting what's still there to be dug.
@@ -55,6 +83,70 @@ pub proof fn two_cuts_never_overlap(state: State, origin: Origin, a: (Name, Int)
   claim if state.steps.row(a) is some(one) and state.steps.row(b) is some(other) {
     claimed_by(one, origin) + claimed_by(other, origin) + lying(state.yard, origin)
       <= laid(state, origin)
+  }
+
+  grade_is_part(state, origin)
+  prove balances_at(state, Origin { ..origin, grade: none })
+}
+
+// Ore of one grade is part of all the lot's ore.
+pub proof fn grade_is_part(state: State, origin: Origin) {
+  spec whole = Origin { ..origin, grade: none }
+  claim 0 <= lying(state.yard, origin) <= lying(state.yard, whole)
+  claim 0 <= claimed(state.steps, origin) <= claimed(state.steps, whole)
+}
+
+pub proof fn assay_keeps_balance(
+  before: State,
+  after: State,
+  id: LotId,
+  assay: Assay,
+  origin: Origin,
+) {
+  require balances(before), identical(after.steps, before.steps)
+  require after.lots.differs_only_at(before.lots, id)
+  require before.lots.row(id) is some(was)
+    and after.lots.row(id) is some(now)
+    and now.deposit == was.deposit
+    and now.withdrawal == was.withdrawal
+    and now.assays == was.assays + [assay]
+    and after.yard.has_regraded(before.yard, was.deposit, assay.grade)
+  claim balances_at(after, origin)
+
+  spec whole = Origin { ..origin, grade: none }
+  prove balances_at(before, origin) and balances_at(before, whole)
+  grade_is_part(before, origin)
+  grade_is_part(before, whole)
+  prove standing_grade(after, id) == assay.grade
+  if origin.lot != id or origin.grade is none {
+    prove lying(after.yard, origin) == lying(before.yard, origin)
+  } else if origin.grade != assay.grade {
+    prove lying(after.yard, origin) == 0
+  }
+}
+
+// A withdrawn lot has no ore in the yard, and none in any shipment.
+pub proof fn withdrawn_lot_is_nowhere(state: State, origin: Origin) {
+  require balances(state), state.lots.row(origin.lot)?.withdrawal is not none
+  claim lying(state.yard, origin) == 0 and claimed(state.steps, origin) == 0
+
+  grade_is_part(state, origin)
+  prove balances_at(state, Origin { ..origin, grade: none })
+}
+
+// What a station lacks of a lot is just what the saved cuts took from it.
+pub proof fn shortfall_is_claimed(state: State, id: LotId) {
+  claim if balances(state) and state.lots.row(id) is some(lot) and lot.withdrawal is none {
+    every pile: Name, station: Int {
+      origin = Origin { pile, station, lot: id, grade: none }
+      claimed(state.steps, origin) >= 0
+        and claimed(state.steps, origin)
+          == if lot.deposit.covers(pile, station) {
+            state.yard.shortfall(lot.deposit, station)
+          } else {
+            0
+          }
+    }
   }
 }
 
@@ -118,6 +210,38 @@ pub spec fn commits_are_dug(before: State, after: State) -> Bool {
   }
 }
 
+pub spec fn has_standing_grades(state: State, step: Step) -> Bool {
+  every cell in step.cells { standing_grade(state, cell.lot) == cell.grade }
+}
+
+// A commit's ore is saved, and so is judged, at the grades that stand.
+pub spec fn commits_are_current(before: State, after: State) -> Bool {
+  every name: Name, number: Int {
+    if before.steps.row((name, number)) is none and after.steps.row((name, number)) is some(step) {
+      has_standing_grades(after, step)
+    }
+  }
+}
+
+// A cut that takes only ore that's lying in the yard takes it at the standing grades.
+pub proof fn dug_ore_is_current(state: State, step: Step) {
+  require balances(state)
+  require every origin: Origin { claimed_by(step, origin) <= lying(state.yard, origin) }
+  claim has_standing_grades(state, step)
+
+  prove every cell in step.cells { standing_grade(state, cell.lot) == cell.grade } by {
+    spec origin = Origin {
+      pile: step.cut.pile,
+      station: step.cut.station,
+      lot: cell.lot,
+      grade: cell.grade,
+    }
+
+    prove claimed_by(step, origin) > 0
+    prove balances_at(state, origin)
+  }
+}
+
 // A new lot's ore is laid on top, as its record says.
 pub spec fn lots_are_laid(before: State, after: State) -> Bool {
   every id: LotId {
@@ -127,9 +251,29 @@ pub spec fn lots_are_laid(before: State, after: State) -> Bool {
   }
 }
 
-// No ore moves without a deposit or a commit.
+spec fn is_corrected(before: State, after: State, id: LotId) -> Bool {
+  before.lots.row(id) is not none and after.lots.row(id) != before.lots.row(id)
+}
+
+// A withdrawal takes just its own lot's layers from the yard, and an assay changes just their
+// grade.
+pub spec fn corrections_are_made(before: State, after: State) -> Bool {
+  every id: LotId {
+    if is_corrected(before, after, id) and after.lots.row(id) is some(lot) {
+      if lot.withdrawal is none {
+        after.yard.has_regraded(before.yard, lot.deposit, lot.grade())
+      } else {
+        after.yard.has_lost(before.yard, lot.deposit)
+      }
+    }
+  }
+}
+
+// No ore moves or changes without a deposit, a commit or a correction.
 pub spec fn other_ore_stays(before: State, after: State) -> Bool {
-  (any lot: LotId { is_new_lot(before, after, lot) })
+  (any lot: LotId {
+    is_new_lot(before, after, lot) or is_corrected(before, after, lot)
+  })
     or (any name: Name { is_new_commit(before, after, name) })
     or every pile: Name, station: Int {
       after.yard.layers_at(pile, station) == before.yard.layers_at(pile, station)

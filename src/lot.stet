@@ -24,6 +24,10 @@ pub data Lot {
 // The grade that stands today.
 pub fn Lot.grade(self) -> Grade { @assays.last()?.grade else @deposit.grade }
 
+pub spec fn Lot.has_had(self, grade: Grade) -> Bool {
+  grade == @deposit.grade or any assay in @assays { assay.grade == grade }
+}
+
 // What the lot counts for in its pile's deposited tonnes.
 pub fn Lot.tonnes(self) -> Tonnes {
   if @withdrawal is none { @deposit.tonnes } else { 0 }
@@ -39,6 +43,9 @@ pub fn Lot.extends(self, earlier: Lot) -> Bool {
 
 // A number can't be used twice, so it's safe to repeat an assay whose reply was lost.
 pub fn Lot.add_assay(edit self, number: AssayNumber, assay: Assay) {
+  claim succeeds == (old @withdrawal is none and number == old @assays.size + 1)
+  claim if succeeds { @assays == old @assays + [assay] and @grade() == assay.grade }
+
   @check_not_withdrawn()
   if number <= @assays.size {
     fail Refusal(:exists, "lot {@deposit.lot} already has an assay {number}")

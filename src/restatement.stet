@@ -1,8 +1,11 @@
 // What a committed shipment's ore comes to at today's grades. Nothing here is saved, so it can't
 // fall behind an assay, and the shipment's own record never changes.
-import ./ore { Blend, Cell, Grade }
+import ./ledger { standing_grade }
+import ./ore { Analyte, Blend, Cell, Grade }
 import ./shipment { Shipment }
 import ./state { State }
+import ./target { Breach }
+import ./trial { Step }
 import ./units { LotId, Name }
 
 pub data Restatement {
@@ -10,23 +13,95 @@ pub data Restatement {
   is_regraded: Bool,  // Some lot's grade isn't the one that it was committed with.
 }
 
+// Whether a blend is that of these cuts' ore, with each lot at its standing grade.
+spec fn is_restated(blend: Blend, state: State, steps: [Step]) -> Bool {
+  blend.tonnes.units == steps.sum(step => step.cells.sum(cell => cell.tonnes.units))
+    and every analyte: Analyte {
+      blend.content(analyte) == steps.sum(step => {
+        step.cells.sum(cell => cell.tonnes.units * standing_percent(state, cell.lot, analyte))
+      })
+    }
+}
+
+spec fn standing_percent(state: State, id: LotId, analyte: Analyte) -> Int {
+  grade = standing_grade(state, id) else return 0
+  grade.percent(analyte).units
+}
+
+fn saved_cuts(state: State, name: Name) -> List<Step> {
+  claim every steps: List<Step> {
+    if ledger.has_filed(state, name, steps) { result == steps }
+  }
+
+  var found = List<Step>()
+  loop {
+    invariant every at in 0..found.size { state.steps.row((name, at + 1)) == found[at] }
+
+    found.push(state.steps.get((name, found.size + 1)) else return found)
+  }
+}
+
 // Restates shipments for one reply. A page of them can have a million cells, and reading a lot
 // unpacks its whole history, so this reads each lot only once.
 pub type Restater { pub readonly state: read State, grades: Map<LotId, Grade> = Map() }
+  claim every id, grade in @grades { standing_grade(@state, id) == grade }
 
 pub fn Restater.new(state: State) -> Restater { Restater { state } }
 
 fn Restater.grade_of(edit self, id: LotId) -> Grade {
+  claim standing_grade(@state, id) == result
+
   if @grades.get(id) is some(known) { return known }
   lot = @state.lots.get(id) else panic("all ore comes from a recorded lot")
   @grades[id] = lot.grade()
   lot.grade()
 }
 
+fn Restater.at_standing_grades(edit self, cells: [Cell]) -> List<Cell> {
+  claim result.sum(cell => cell.tonnes.units) == cells.sum(cell => cell.tonnes.units)
+  claim every analyte: Analyte {
+    result.sum(cell => cell.tonnes.units * cell.grade.percent(analyte).units)
+      == cells.sum(cell => cell.tonnes.units * standing_percent(@state, cell.lot, analyte))
+  }
+
+  claim (result == cells) == every cell in cells { standing_grade(@state, cell.lot) == cell.grade }
+
+  var today = List<Cell>()
+  for at, cell in cells {
+    invariant today.size == at and every i in 0..at {
+      today[i].lot == cells[i].lot
+        and today[i].tonnes == cells[i].tonnes
+        and standing_grade(@state, cells[i].lot) == today[i].grade
+    }
+
+    invariant today.sum(each => each.tonnes.units) == cells[..at].sum(each => each.tonnes.units)
+    invariant every analyte: Analyte {
+      today.sum(each => each.tonnes.units * each.grade.percent(analyte).units)
+        == cells[..at].sum(each => each.tonnes.units * standing_percent(@state, each.lot, analyte))
+    }
+
+    today.push(Cell { ..cell, grade: @grade_of(cell.lot) })
+  }
+
+  today
+}
+
 pub fn Restater.restate(edit self, name: Name) -> Restatement {
+  claim every steps: List<Step> {
+    if ledger.has_filed(@state, name, steps) {
+      is_restated(result.blend, @state, steps)
+        and result.is_regraded == any step in steps { not ledger.has_standing_grades(@state, step) }
+    }
+  }
+
+  saved = saved_cuts(@state, name)
   var blend = Blend {}, is_regraded = false
-  for step in @state.steps.all().under(name).values() {
-    cells = step.cells.map(cell => Cell { ..cell, grade: @grade_of(cell.lot) })
+  for at, step in saved {
+    invariant is_restated(blend, @state, saved[..at])
+    invariant is_regraded
+      == any done in saved[..at] { not ledger.has_standing_grades(@state, done) }
+
+    cells = @at_standing_grades(step.cells)
     blend = blend.plus(cells)
     if cells != step.cells { is_regraded = true }
   }
@@ -36,6 +111,16 @@ pub fn Restater.restate(edit self, name: Name) -> Restatement {
 
 // Whether the restated blend has a breach that the committed blend didn't.
 pub fn Restater.is_offspec(edit self, name: Name, shipment: Shipment) -> Bool {
+  claim every steps: List<Step>, today: Blend {
+    if ledger.has_filed(@state, name, steps) and is_restated(today, @state, steps) {
+      result
+        == (shipment.load is some(load) and any breach: Breach {
+          shipment.target.is_breached_by(today, breach)
+            and not shipment.target.is_breached_by(load.blend, breach)
+        })
+    }
+  }
+
   load = shipment.load else return false
   known = shipment.target.breaches(load.blend)
   shipment.target.breaches(@restate(name).blend).any(breach => not known.has(breach))

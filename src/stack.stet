@@ -45,21 +45,54 @@ pub fn Stack.add_layer(edit self, cell: Cell) {
   @deposited += cell.tonnes
 }
 
+// The same layers in the same order, with one lot's at a new grade.
+pub spec fn regraded(layers: [Cell], lot: LotId, grade: Grade) -> [Cell] {
+  claim every other: LotId, wanted: Grade? {
+    held(result, other, wanted)
+      == if other != lot or wanted is none {
+        held(layers, other, wanted)
+      } else if wanted == grade {
+        held(layers, lot, none)
+      } else {
+        0
+      }
+  }
+
+  layers.map(cell => if cell.lot == lot { Cell { ..cell, grade } } else { cell })
+}
+
 pub fn Stack.regrade(edit self, lot: LotId, grade: Grade) {
+  claim @layers == regraded(old @layers, lot, grade)
+  claim @deposited == old @deposited and @reclaimed == old @reclaimed
+
   @layers = @layers.map(cell => if cell.lot == lot { Cell { ..cell, grade } } else { cell })
+}
+
+// The other lots' layers, in the same order.
+pub spec fn without(layers: [Cell], lot: LotId) -> [Cell] {
+  claim every other: LotId, grade: Grade? {
+    held(result, other, grade) == if other == lot { 0 } else { held(layers, other, grade) }
+  }
+
+  layers.filter(cell => cell.lot != lot)
 }
 
 // Takes out a lot's ore as if it had never been deposited, and returns its weight.
 pub fn Stack.withdraw(edit self, lot: LotId) -> Tonnes {
+  claim @layers == without(old @layers, lot) and result.units == held(old @layers, lot, none)
+  claim @deposited == old @deposited - result and @reclaimed == old @reclaimed
+
   tonnes = ore.weigh(@layers.filter(cell => cell.lot == lot))
   @layers.retain(cell => cell.lot != lot)
   @deposited -= tonnes
   tonnes
 }
 
-// The kilograms of one lot and grade among some cells.
-pub spec fn held(cells: [Cell], lot: LotId, grade: Grade) -> Int {
-  cells.sum(cell => if cell.lot == lot and cell.grade == grade { cell.tonnes.units } else { 0 })
+// The kilograms of one lot among some cells, at one grade or, given none, at any.
+pub spec fn held(cells: [Cell], lot: LotId, grade: Grade?) -> Int {
+  cells.sum(cell => {
+    if cell.lot == lot and (grade is none or grade == cell.grade) { cell.tonnes.units } else { 0 }
+  })
 }
 
 // Whether all that's under the surface of `left` still lies as it did in `was`.
@@ -130,7 +163,7 @@ pub fn Stack.dig(edit self, method: Method, tonnes: Amount) -> List<Cell> {
 
   // Whatever a cut gets of a lot is gone from the station, so no later cut can get it again.
   claim if succeeds {
-    every lot: LotId, grade: Grade {
+    every lot: LotId, grade: Grade? {
       held(result, lot, grade) + held(@layers, lot, grade) == held(old @layers, lot, grade)
     }
   }
@@ -152,7 +185,7 @@ pub fn Stack.dig(edit self, method: Method, tonnes: Amount) -> List<Cell> {
     invariant taken.sum(each => each.tonnes.units)
       == taken_from_lowest(below, method, tonnes.units, total)
     invariant left.sum(each => each.tonnes.units) + taken.sum(each => each.tonnes.units) == below
-    invariant every lot: LotId, grade: Grade {
+    invariant every lot: LotId, grade: Grade? {
       held(taken, lot, grade) + held(left, lot, grade) == held(@layers[..at], lot, grade)
     }
 

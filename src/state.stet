@@ -77,7 +77,9 @@ pub State is saved_state.Stored {
     // These are only proved, and never run. A test that breaks a rule on purpose skips them.
     if not tx.skips_proof {
       proved require if ledger.balances(before) { ledger.balances(after) }
+      proved require if ledger.balances(before) { ledger.commits_are_current(before, after) }
       proved require ledger.lots_are_laid(before, after)
+      proved require ledger.corrections_are_made(before, after)
       proved require ledger.other_ore_stays(before, after)
       proved require if ledger.has_no_stray_cuts(before) {
         ledger.has_no_stray_cuts(after) and ledger.commits_are_dug(before, after)
@@ -171,13 +173,41 @@ pub fn State.lot(self, id: LotId) -> Lot {
 
 // Only the ore in the yard is regraded. A saved cut keeps the grades that it was committed with.
 pub fn State.record_assay(edit self, id: LotId, number: AssayNumber, assay: Assay) {
+  // Nothing but its number can stop an assay of a lot that stands, and the same one never counts
+  // twice.
+  claim succeeds
+    == ((old @lots).row(id) is some(was)
+      and was.withdrawal is none
+      and number == was.assays.size + 1)
+  claim if succeeds and (old @lots).row(id) is some(was) {
+    @lots.row(id) is some(now) and now.assays == was.assays + [assay] and now.withdrawal is none
+  }
+
+  claim if succeeds and ledger.balances(old self) { ledger.balances(self) }
+
   var lot = @lot(id)
   lot.add_assay(number, assay)
   @yard.regrade(lot.deposit, assay.grade)
   @lots.put(id, lot)
+  prove every origin: ledger.Origin {
+    if ledger.balances(old self) { ledger.balances_at(self, origin) }
+  } by {
+    ledger.assay_keeps_balance(old self, self, id, assay, origin)
+  }
 }
 
 pub fn State.record_withdrawal(edit self, id: LotId, withdrawal: Withdrawal) {
+  claim if ledger.balances(old self) {
+    succeeds
+      == ((old @lots).row(id) is some(was)
+        and was.withdrawal is none
+        and ledger.is_unclaimed(old self, id))
+  }
+
+  claim if succeeds { @lots.row(id)?.withdrawal == withdrawal }
+  claim if succeeds and ledger.balances(old self) { ledger.balances(self) }
+
+  proof ledger.shortfall_is_claimed(self, id)
   var lot = @lot(id)
   lot.withdraw(withdrawal)
   @yard.withdraw(lot.deposit)
@@ -213,6 +243,7 @@ pub fn State.commit(
   }
 
   claim if succeeds and ledger.balances(old self) { ledger.balances(self) }
+  claim if succeeds and ledger.balances(old self) { ledger.commits_are_current(old self, self) }
 
   // An open shipment takes any cuts that can still be dug, with an exception just if they need one.
   claim succeeds
@@ -225,6 +256,12 @@ pub fn State.commit(
   var shipment = @shipment(name)
   shipment.check_open()
   trial.replay(edit @yard, steps)
+  prove every step in steps {
+    if ledger.balances(old self) { ledger.has_standing_grades(old self, step) }
+  } by {
+    ledger.dug_ore_is_current(old self, step)
+  }
+
   shipment.commit(Load { blend: trial.blend_of(steps), exception, signature })
   @shipments.put(name, shipment)
   for at, step in steps {

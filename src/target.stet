@@ -26,9 +26,24 @@ pub spec fn Target.is_met_by(self, blend: Blend) -> Bool {
   @tonnes.low <= blend.tonnes <= @tonnes.high and every limits in @grades { limits.allow(blend) }
 }
 
+// Whether a blend is beyond the very limit that a breach names.
+pub spec fn Target.is_breached_by(self, blend: Blend, breach: Breach) -> Bool {
+  match breach {
+    :tonnes(:low) => blend.tonnes < @tonnes.low
+    :tonnes(:high) => blend.tonnes > @tonnes.high
+    :grade(analyte, side) => any limits in @grades {
+      limits.analyte == analyte and match side {
+        :low => blend.content(analyte) < limits.low.units * blend.tonnes.units
+        :high => blend.content(analyte) > limits.high.units * blend.tonnes.units
+      }
+    }
+  }
+}
+
 // Returns the limits that a blend is outside. A blend that's exactly on a limit is inside it.
 pub fn Target.breaches(self, blend: Blend) -> List<Breach> {
   claim result.is_empty() == @is_met_by(blend)
+  claim every breach: Breach { result.has(breach) == @is_breached_by(blend, breach) }
 
   var found = List<Breach>()
   if blend.tonnes < @tonnes.low { found.push(:tonnes(:low)) }

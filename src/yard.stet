@@ -4,7 +4,7 @@ import ./ore { Cell, Grade }
 import ./refusal { Refusal }
 import ./stack {
   held, is_dug_from_top, kilograms_deposited, kilograms_reclaimed, left_of, max_layers, Method,
-  Stack, taken_from,
+  regraded, Stack, taken_from, without,
 }
 import ./units { Amount, LotId, Name, Station, Tonnes }
 
@@ -20,6 +20,10 @@ pub data Deposit {
   last: Station,
   tonnes: Amount,
   grade: Grade,
+}
+
+pub spec fn Deposit.covers(self, pile: Name, station: Int) -> Bool {
+  pile == @pile and @first <= station <= @last
 }
 
 // The kilograms that a deposit lays at a station. The spare ones go to its last stations.
@@ -136,17 +140,82 @@ pub fn Yard.deposit(edit self, deposit: Deposit) {
 
 // ## Corrections
 
+// Whether this is `was` with a deposit's layers at a new grade, and no other change to its piles or
+// its ore.
+pub spec fn Yard.has_regraded(self, was: Yard, deposit: Deposit, grade: Grade) -> Bool {
+  identical(@piles, was.piles) and every pile: Name, station: Int {
+    layers = was.layers_at(pile, station)
+    @layers_at(pile, station)
+      == if deposit.covers(pile, station) { regraded(layers, deposit.lot, grade) } else { layers }
+  }
+}
+
+// Whether this is `was` without a deposit's layers, and no other change to its piles or its ore.
+pub spec fn Yard.has_lost(self, was: Yard, deposit: Deposit) -> Bool {
+  identical(@piles, was.piles) and every pile: Name, station: Int {
+    layers = was.layers_at(pile, station)
+    @layers_at(pile, station)
+      == if deposit.covers(pile, station) { without(layers, deposit.lot) } else { layers }
+  }
+}
+
+// The kilograms by which a station is short of its share of a deposit.
+pub spec fn Yard.shortfall(self, deposit: Deposit, station: Int) -> Int {
+  deposit.share_at(deposit.pile, station)
+    - held(@layers_at(deposit.pile, station), deposit.lot, none)
+}
+
 // Gives a new grade to what's left of a deposit.
 pub fn Yard.regrade(edit self, deposit: Deposit, grade: Grade) {
+  claim @has_moved(old self, 0, 0) and @has_regraded(old self, deposit, grade)
+
   for station in deposit.first..deposit.last + 1 {
+    invariant @has_moved(old self, 0, 0)
+    invariant every pile: Name, other: Int {
+      layers = (old self).layers_at(pile, other)
+      is_done = deposit.covers(pile, other) and other < station
+      @layers_at(pile, other) == if is_done { regraded(layers, deposit.lot, grade) } else { layers }
+    }
+
     _ = @stacks.update((deposit.pile, station), stack => stack.regrade(deposit.lot, grade))
   }
 }
 
 // Takes back a deposit, which has to be all there. If this fails, discard the Yard.
 pub fn Yard.withdraw(edit self, deposit: Deposit) {
+  spec first = deposit.first
+  spec last = deposit.last
+  spec has_no_excess = first <= last
+    and every station in first..last + 1 { (old self).shortfall(deposit, station) >= 0 }
+
+  claim if succeeds {
+    @has_moved(old self, -deposit.tonnes.units, 0) and @has_lost(old self, deposit)
+  }
+
+  claim if has_no_excess {
+    succeeds == every station in first..last + 1 { (old self).shortfall(deposit, station) == 0 }
+  }
+
+  spec even = deposit.tonnes.units / max(last - first + 1, 1)
+  spec spare = deposit.tonnes.units % max(last - first + 1, 1)
   var missing: Tonnes = deposit.tonnes
   for station in deposit.first..deposit.last + 1 {
+    invariant @has_moved(old self, missing.units - deposit.tonnes.units, 0)
+    invariant every pile: Name, other: Int {
+      layers = (old self).layers_at(pile, other)
+      is_done = deposit.covers(pile, other) and other < station
+      @layers_at(pile, other) == if is_done { without(layers, deposit.lot) } else { layers }
+    }
+
+    // What's missing is at least the shares that are still to come, and just that if none was
+    // short.
+    invariant if has_no_excess {
+      to_come = (last + 1 - station) * even + min(spare, last + 1 - station)
+      missing.units >= to_come
+        and (missing.units == to_come)
+          == every done in first..station { (old self).shortfall(deposit, done) == 0 }
+    }
+
     _ = @stacks.update((deposit.pile, station), stack => { missing -= stack.withdraw(deposit.lot) })
   }
 
@@ -210,7 +279,7 @@ pub fn Yard.dig(edit self, cut: Cut) -> List<Cell> {
   }
 
   claim if succeeds {
-    every lot: LotId, grade: Grade {
+    every lot: LotId, grade: Grade? {
       held(result, lot, grade) + held(@layers_at(cut.pile, cut.station), lot, grade)
         == held(was, lot, grade)
     }
