@@ -74,7 +74,6 @@ pub proof fn no_ore_is_claimed_twice(state: State, origin: Origin) {
   claim claimed(state.steps, origin) <= laid(state, origin)
 
   grade_is_part(state, origin)
-  prove balances_at(state, Origin { ..origin, grade: none })
 }
 
 // Nor do any two saved cuts, even counting what's still there to be dug.
@@ -113,16 +112,7 @@ pub proof fn assay_keeps_balance(
     and after.yard.has_regraded(before.yard, was.deposit, assay.grade)
   claim balances_at(after, origin)
 
-  spec whole = Origin { ..origin, grade: none }
-  prove balances_at(before, origin) and balances_at(before, whole)
   grade_is_part(before, origin)
-  grade_is_part(before, whole)
-  prove standing_grade(after, id) == assay.grade
-  if origin.lot != id or origin.grade is none {
-    prove lying(after.yard, origin) == lying(before.yard, origin)
-  } else if origin.grade != assay.grade {
-    prove lying(after.yard, origin) == 0
-  }
 }
 
 // A withdrawn lot has no ore in the yard, and none in any shipment.
@@ -131,7 +121,6 @@ pub proof fn withdrawn_lot_is_nowhere(state: State, origin: Origin) {
   claim lying(state.yard, origin) == 0 and claimed(state.steps, origin) == 0
 
   grade_is_part(state, origin)
-  prove balances_at(state, Origin { ..origin, grade: none })
 }
 
 // What a station lacks of a lot is just what the saved cuts took from it.

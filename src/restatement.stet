@@ -35,8 +35,6 @@ fn saved_cuts(state: State, name: Name) -> List<Step> {
 
   var found = List<Step>()
   loop {
-    invariant every at in 0..found.size { state.steps.row((name, at + 1)) == found[at] }
-
     found.push(state.steps.get((name, found.size + 1)) else return found)
   }
 }
@@ -74,7 +72,6 @@ fn Restater.at_standing_grades(edit self, cells: [Cell]) -> List<Cell> {
         and standing_grade(@state, cells[i].lot) == today[i].grade
     }
 
-    invariant today.sum(each => each.tonnes.units) == cells[..at].sum(each => each.tonnes.units)
     invariant every analyte: Analyte {
       today.sum(each => each.tonnes.units * each.grade.percent(analyte).units)
         == cells[..at].sum(each => each.tonnes.units * standing_percent(@state, each.lot, analyte))
