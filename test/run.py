@@ -72,6 +72,14 @@ def the_largest_trial_commits():
     assert len(client.timed("SOURCES big 1000")) == LAYERS
 
 
+def the_largest_shipment_is_restated():
+    client = Client()
+    assert client.timed("ASSAY 1 1 fe=0 sio2=100 al2o3=0 p=0 lab") == "OK"
+    assert client.timed("SHIPMENT big")[-1].startswith("restated tonnes=2500000000.000 fe=99.")
+    assert len(client.timed("TRACE 1")) == 1
+    assert client.timed("WITHDRAW 1 typo").startswith("ERR shipped ")
+
+
 def records():
     client = Client()
     return [client.timed(request) for request in ["PILES", "SHIPMENTS", "SHIPMENT big", "CUTS big"]]
@@ -81,6 +89,7 @@ server = start()
 try:
     fifty_rivals_share_ore_for_ten()
     the_largest_trial_commits()
+    the_largest_shipment_is_restated()
     before = records()
     server.kill()
     server.wait()
