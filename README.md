@@ -1,7 +1,8 @@
 # Ore Stockpile Reclaim Trials
 
 A TCP server that models iron ore stockpiles as layered cells. Controllers record deposits, try
-digging sequences for a shipment, see the blend as it builds, and commit the one that they like.
+digging sequences for a shipment, see the blend as it builds, and commit the one that they like. When
+a late assay comes, they enter it and see which shipments it touches.
 
 ## Running it
     stet build
@@ -54,8 +55,14 @@ A pile is a row of numbered *stations*. A deposit is a numbered *lot*, which add
 station that it covers. A **top** cut digs down at any station, a layer at a time. A **face** cut
 takes the same fraction of every layer, and only reaches a station with no ore on one side of it.
 
-A *trial* belongs to one connection and reserves nothing. If another controller's deposit or commit
-changes what its cuts would take, it's *stale*, and can't go on until you `REFRESH` it or go back.
+A *trial* belongs to one connection and reserves nothing. If a deposit, a commit or a correction
+changes the ore or the grades that its cuts would take, it's *stale*, and can't go on until you
+`REFRESH` it or go back.
+
+A lot can be *corrected*. An *assay* gives it a new grade, which its ore in the yard has at once. A
+*withdrawal* takes all its layers back, even buried ones, unless a committed shipment has some of it.
+A committed shipment keeps its record, and its *restated* blend is the same ore at today's grades. It's
+*offspec* while that has a breach that the committed blend didn't have.
 
 A blend's *miss* is how far its worst grade is from the aim, as a percentage of the way to that
 grade's limit. So 0 is on the aim, and over 100 is out of limits.
@@ -72,6 +79,8 @@ reply.
 | `LOGIN token` | Has to be the first line |
 | `PILE name stations` | Adds an empty pile |
 | `DEPOSIT lot pile first last tonnes fe=% sio2=% al2o3=% p=%` | Spreads a lot evenly over stations `first` through `last` |
+| `ASSAY lot n fe=% sio2=% al2o3=% p=% reason` | Gives a lot a new grade. `n` counts that lot's assays from 1, and can't repeat or skip |
+| `WITHDRAW lot reason` | Takes back a deposit. The lot's number stays used, and it can't be corrected again |
 | `ORDER shipment tonnes=low/aim/high fe=low/aim/high …` | Adds a shipment, with limits on one or more of the four analytes |
 | `BEGIN shipment`, `ABORT` | Starts or drops a trial |
 | `CUT top\|face pile station tonnes` | Tries a cut, and gives the running blend |
@@ -80,14 +89,18 @@ reply.
 | `SAVEPOINT name`, `ROLLBACK name`, `UNDO` | Marks a place, returns to it, or takes back one cut |
 | `REFRESH` | Tries the cuts afresh, and drops them from the first that can't be made |
 | `COMMIT [EXCEPT reason]` | Takes the ore for good. A blend outside its limits needs the reason |
-| `PILES`, `LOT lot` | Each pile's committed totals, or one deposit's record |
+| `PILES`, `LOT lot` | Each pile's committed totals, or one deposit's record at today's grade, which ends with `withdrawn` if it was |
+| `HISTORY lot` | Its deposit, assays and any withdrawal, oldest first, with who and when |
+| `TRACE lot [after]` | The committed shipments that took its ore, 100 at a time, with the tonnes that each `took` and its restated blend |
 | `STATIONS pile`, `LAYERS pile station` | What's there, with your trial's cuts made. The top layer is first |
-| `SHIPMENTS [after]`, `SHIPMENT shipment` | Each one's status, 100 at a time, or one's limits, blend and exception |
+| `SHIPMENTS [after]`, `SHIPMENT shipment` | Each one's status and any `offspec`, 100 at a time, or one's limits, blend and exception, and its `restated` blend if one of its lots' grades has changed |
 | `CUTS shipment`, `SOURCES shipment cut` | A committed shipment's cuts, or the lots that one of them took |
 
 Tonnes and percentages have up to three decimals. There can be 100 piles of 100 stations, 250 layers
-at a station, and 1,000 cuts and 1,000 savepoints in a trial. A lot, a cut or an order can be ten
-million tonnes, and a line 1,024 bytes. Every record is saved on disk and also kept in memory.
+at a station, 100 assays of a lot, and 1,000 cuts and 1,000 savepoints in a trial. A lot, a cut or an
+order can be ten million tonnes, and a line 1,024 bytes. Every record is saved on disk and also kept in
+memory. Data from before corrections were added opens as it is, but that older server won't start on
+data that has a correction.
 
 ## What's proved
 The proofs take the store library's word for its tables. They're about requests once they're parsed,
@@ -97,18 +110,22 @@ with each other, are only tested.
 
 **Of every saved change,** including any command that's added later (src/state.stet, src/ledger.stet):
 - At every station, tonnes deposited equal tonnes remaining plus tonnes reclaimed. The stations'
-  totals move by just what the change's lots and shipments weigh.
+  totals move by just what the change's new lots, withdrawn lots and shipments weigh.
 - Two shipments never claim the same ore. For each lot at each station, what's still lying there plus
-  what all the saved cuts claim is just what the lot laid, and has the lot's grade.
+  what all the saved cuts claim is just what the lot laid, or nothing if it's withdrawn. What's lying
+  has the lot's latest grade, and what's claimed has one from its history.
+- A commit's ore is saved, and so is judged, at the grades that stand.
 - A new lot's ore lies on top, spread evenly over just the stations that it names.
 - A commit's saved cuts were each in reach when their turn came, and the yard loses just their ore.
   They're filed under that shipment, and its saved blend is the weighted sum of their ore.
 - No shipment holds a blend outside its limits without an exception.
-- No ore moves without a deposit or a commit. A shipment's limits, a lot's record, and a committed
-  shipment and its cuts never change.
+- An assay changes only the grade of its own lot's layers. A withdrawal removes only its own lot's
+  layers, and the rest keep their order.
+- No ore moves without a deposit, a commit or a withdrawal. A shipment's limits, and a committed
+  shipment and its cuts, never change. A lot's record is only added to, and not once it's withdrawn.
 
-The second and fourth are proved of an empty store, and to stay true through each change. A store
-isn't checked against them when it's opened, so they don't cover one that other code has edited.
+The second, third and fifth are proved from an empty store on, through each change. A store isn't
+checked against them when it's opened, so they don't cover one that other code has edited.
 
 **Of today's commands:**
 - A cut can be made exactly when its station is in the pile, is in reach and holds enough. A face cut
@@ -120,6 +137,11 @@ isn't checked against them when it's opened, so they don't cover one that other 
   for a write makes one, so trying cuts changes no pile.
 - An order's limits are saved as they were sent. A commit has an exception only if the controller
   gave one, and has their reason.
+- A lot that isn't withdrawn accepts an assay exactly when it has the next number, and a withdrawal
+  exactly when no saved cut has any of its ore. Each is saved with the grade and reason that were sent.
+- A restated blend is the weighted sum of the shipment's saved cuts at today's grades, and is marked for
+  showing exactly when one of those grades differs. The shipment is offspec exactly when that blend is
+  beyond a limit that the committed blend wasn't beyond.
 - Once a shipment is committed, other trials for it give no blend, ranking or view of a pile.
 - An open shipment accepts any trial that isn't stale and is within its limits. A new lot is accepted
   whenever its stations are in the pile, have room and each get a kilogram.
@@ -131,12 +153,13 @@ isn't checked against them when it's opened, so they don't cover one that other 
 - No request runs until the library has accepted the connection's token.
 
 **Checked on every save, as well:** each cell gains just what a new lot lays there, and loses just what
-the new cuts claim, at the same grade. So are the totals, and that records never change. A change that
-breaks one of these isn't saved.
+the new cuts claim or a withdrawal takes back, and only an assay changes its grade. So are the totals,
+and that no record is erased or rewritten. A change that breaks one of these isn't saved.
 
 **Only tested:** ties in the ranking and cutting it to `count`, which savepoints are kept, parsing,
-replies and their rounding, and who is recorded as signing. Most of those are compared with a
-kilogram-by-kilogram model of two piles and four grades.
-Simulated races, crashes and disk faults test that a confirmed write is kept and none is half done.
-Another test checks that a token isn't sent back, logged or saved, and test/run.py tries the built
-server at its limits.
+replies and their rounding, which shipments `TRACE` finds and what it says they took, and who is
+recorded as signing. Most of those are compared with a kilogram-by-kilogram model of two piles and four
+grades. Simulated races, crashes and disk faults test that a confirmed write is kept, and that none is
+half done or applied twice. Another test checks that a token isn't sent back, logged or saved.
+test/run.py tries the built server at its limits, test/year.py that corrections and looking back answer
+within a second on a year's records, and test/upgrade.py that older data can be corrected.
