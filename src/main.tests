@@ -158,11 +158,15 @@ test "a deposit that races with a commit is never shipped unseen" {
   })
 }
 
+// A write can outlive its connection, and would otherwise land between two reads that should agree.
+fn let_writes_finish() { _ = tasks.sleep(1m) }
+
 test "whatever fails, a commit is whole or absent, and a confirmed one is kept" {
   with_server(() => {
     begin_rival_trials("cape", "dock")
     reply = simulate(() => send("ann", "COMMIT"))
 
+    let_writes_finish()
     sign_in("cy")
     (piles, cuts) = (send("cy", "PILES"), send("cy", "CUTS cape"))
     if send("cy", "SHIPMENTS") == "LIST 2\ncape committed\ndock open" {
@@ -463,6 +467,7 @@ test "whatever fails, a correction is whole or absent, is kept if confirmed, and
     before = view_of_lot("bo")
     first_reply = simulate(() => send("ann", correction))
 
+    let_writes_finish()
     sign_in("cy")
     between = view_of_lot("cy")
     second_reply = send("cy", correction)
