@@ -1,7 +1,12 @@
 # Notes
 
 ## Open questions
-None.
+**What should `DROP` do when a later cut needs the dropped one?** That cut may have uncovered a later
+one's layer, opened its face, or set the proportions in which a face cut takes its layers. The ticket
+says that the later cut keeps its ore and the trial can still commit, but its method could no longer
+take that ore, which breaks rule 2. So that `DROP` is refused with `ERR buried`, which names the first
+such cut. That includes two face cuts at one station where only a kilogram of rounding would differ.
+The other choice is to drop it and leave the trial stale, for `REFRESH` to dig the later cuts again.
 
 ## Rules that must always hold
 1. Tonnes deposited always equal tonnes remaining plus tonnes reclaimed.
@@ -15,6 +20,8 @@ None.
 8. A shipment is judged on the grades that stand when it commits, and shows `offspec` whenever later
    assays give it a new breach.
 9. A confirmed correction is never lost, half done or applied twice.
+10. A `DROP` takes out just one cut, and every other cut keeps the very ore that it took.
+11. A `DROP` changes no pile, no record and nobody else's trial.
 
 ## Other rules
 - A top cut has no limit on the slope that it leaves.
@@ -34,7 +41,10 @@ None.
 - A shipment is committed once. Other trials for it can then only `ABORT`, and until they do, their
   `STATIONS` and `LAYERS` are refused too.
 - Two trials can both commit from one layer, if it has enough and each still gets just what it tried.
-- `UNDO`, `ROLLBACK`, `SAVEPOINT` and `TRIAL` work on a stale trial, and show its ore as it was tried.
+- `UNDO`, `DROP`, `ROLLBACK`, `SAVEPOINT` and `TRIAL` work on a stale trial, and show its ore as it was
+  tried.
+- Any cut of a stale trial can be dropped. If a later cut needed it, the trial stays stale.
+- `DROP` of a whole number that isn't a cut is `ERR missing`, however large. One with a sign is `ERR bad`.
 - `ROLLBACK` keeps its savepoint. A savepoint goes when a cut before it does, and setting one again
   moves it.
 - `CUT` allows a cut that passes the aimed tonnage.
@@ -51,6 +61,7 @@ None.
 - `LOT` names whoever made the deposit, however the lot has been corrected since.
 - `SHIPMENT` is restated while any of its lots' grades differs, even if the changes cancel out.
 - An excepted shipment is `offspec` only for a new breach, and not for its old one getting worse.
+- A lot's weight can't be corrected once some of it has shipped.
 - A grade's limits need `low < aim < high`, except that `low` and `aim` may both be 0. Tonnage limits
   may be equal.
 - Wrong tokens are slowed only from public addresses, so not on a private network or through a tunnel.
