@@ -57,7 +57,11 @@ takes the same fraction of every layer, and only reaches a station with no ore o
 
 A *trial* belongs to one connection and reserves nothing. If a deposit, a commit or a correction
 changes the ore or the grades that its cuts would take, it's *stale*, and can't go on until you
-`REFRESH` it or go back.
+`REFRESH` it, go back or `DROP` the stale cuts.
+
+Dropping a cut never makes a trial stale. If a later cut couldn't take the same ore without it, as when
+it uncovered that cut's layer or opened its face, the `DROP` is refused with `ERR buried`. That names
+the later cut, so you can drop it first. A trial that's already stale can lose any cut.
 
 A lot can be *corrected*. An *assay* gives it a new grade, which its ore in the yard has at once. A
 *withdrawal* takes all its layers back, even buried ones, unless a committed shipment has some of it.
@@ -87,6 +91,7 @@ reply.
 | `BLEND`, `TRIAL` | The running blend, or the cuts so far |
 | `RANK tonnes [count]` | The best 10 (or `count`) reachable cuts of up to that size, by least miss. A line's first four words are what `CUT` takes |
 | `SAVEPOINT name`, `ROLLBACK name`, `UNDO` | Marks a place, returns to it, or takes back one cut |
+| `DROP n` | Takes out cut `n`, as `TRIAL` numbers them, and gives the running blend. The others keep their ore |
 | `REFRESH` | Tries the cuts afresh, and drops them from the first that can't be made |
 | `COMMIT [EXCEPT reason]` | Takes the ore for good. A blend outside its limits needs the reason |
 | `PILES`, `LOT lot` | Each pile's committed totals, or one deposit's record at today's grade, which ends with `withdrawn` if it was |

@@ -30,6 +30,7 @@ pub type TrialRequest =
   | savepoint(Name)
   | roll_back(Name)
   | undo
+  | drop(number: Size)
   | rank(bite: Amount, count: Size)
   | refresh
 
@@ -84,6 +85,7 @@ pub fn parse(line: [u8]) -> Request {
     ["RANK", bite] => :in_trial(:rank(parse_amount(bite), usual_ranking_size))
     ["RANK", bite, count] => :in_trial(:rank(parse_amount(bite), parse_ranking_size(count)))
     ["UNDO"] => :in_trial(:undo)
+    ["DROP", number] => :in_trial(:drop(parse_cut_number(number)))
     ["REFRESH"] => :in_trial(:refresh)
     ["COMMIT"] => :commit(none)
     ["COMMIT", "EXCEPT", ..] => :commit(parse_reason(words[2..], "an exception"))
@@ -117,6 +119,7 @@ table usage(command: Str) -> Str? {
   "ROLLBACK"  => "ROLLBACK name"
   "RANK"      => "RANK tonnes [count]"
   "UNDO"      => "UNDO"
+  "DROP"      => "DROP n"
   "REFRESH"   => "REFRESH"
   "COMMIT"    => "COMMIT [EXCEPT reason]"
   "ABORT"     => "ABORT"
@@ -140,6 +143,11 @@ fn parse_number(word: Str, what: Str) -> Int {
 }
 
 fn parse_lot(word: Str) -> LotId { LotId(parse_number(word, "a lot")) }
+
+// A number that's too large to hold isn't malformed. It just isn't one of a trial's cuts.
+fn parse_cut_number(word: Str) -> Size {
+  word.parse_size_clamped() else fail Refusal(:bad, "a cut is a whole number")
+}
 
 fn parse_assay_number(word: Str) -> AssayNumber {
   if word.parse_digits(10) is some(count) and AssayNumber.of(count) is some(number) {

@@ -14,6 +14,7 @@ const sample_lines: [Str] = [
   "SOURCES cape 1",
   "CUT face north 1 5",
   "RANK 5 3",
+  "DROP 1",
   "COMMIT EXCEPT a reason",
 ]
 

@@ -86,6 +86,7 @@ fn continue_trial(edit current: Trial, request: TrialRequest, state: State) -> T
     :savepoint(name) => current.set_savepoint(name)
     :roll_back(name) => current.roll_back(name)
     :undo => current.undo()
+    :drop(number) => current.drop_cut(state.yard, number)
     :refresh => {
       dropped = current.refresh(state.yard)
       return "OK dropped={dropped} {describe_progress(current, order)}"

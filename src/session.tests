@@ -110,6 +110,66 @@ test "a stale trial can also be mended by going back" {
   mine.accepts([each("UNDO", "ROLLBACK safe"), "BLEND"])
 }
 
+test "dropping a cut gives its ore back, and forgets just the savepoints after it" {
+  var mine = site.with_layered_pile()
+  mine.accepts(["BEGIN cape", "CUT top north 1 50", "SAVEPOINT before"])
+  mine.accepts(["CUT top north 2 150", "SAVEPOINT after", "CUT face north 3 150", "SAVEPOINT end"])
+  expect mine.send("DROP 2")
+    == "OK cuts=2 tonnes=200.000 fe=62.5000 sio2=3.5000 al2o3=1.7500 p=0.0750 breaches=none"
+  expect mine.send("LAYERS north 2") == mine.send("LAYERS north 2", "bo")
+  expect mine.send("ROLLBACK {each("after", "end")}").starts_with("ERR missing ")
+  expect mine.send("ROLLBACK before").starts_with("OK cuts=1 tonnes=50.000 ")
+}
+
+test "a drop's form is checked first, then its trial, and then its number" {
+  var mine = site.with_layered_pile()
+  malformed = each("DROP", "DROP -1", "DROP +1", "DROP 1.0", "DROP 1 1")
+  absent = each("DROP 0", "DROP 2", "DROP 1001", "DROP {"9".repeat(40)}")
+  expect mine.send(malformed).starts_with("ERR bad ")
+  expect mine.send(absent) == "ERR trial BEGIN a trial first"
+  mine.accepts(["BEGIN cape", "CUT top north 1 50"])
+  expect mine.send(absent) == "ERR missing the trial has 1 cut"
+  mine.accepts(["BEGIN cape", "CUT face north 3 200", "COMMIT"], "bo")
+  expect mine.send(absent).starts_with("ERR committed ")
+}
+
+test "a cut can't be dropped until the later cut that needs it has gone" {
+  (needed, needy) = each(
+    ("CUT top north 1 100", "CUT top north 1 50"),           // It uncovers a layer.
+    ("CUT top north 1 200", "CUT face north 2 50"),          // It opens a face.
+    ("CUT top north 1 50", "CUT face north 1 30"),           // It sets a face's proportions.
+    ("CUT face north 1 0.001", "CUT face north 1 199.999"),  // It moves a kilogram of rounding.
+  )
+  var mine = site.with_layered_pile()
+  mine.accepts(["BEGIN cape", needed, "CUT top north 3 10", needy, "SAVEPOINT end"])
+  (blend, cuts) = (mine.send("BLEND"), mine.send("TRIAL"))
+  expect mine.send("DROP 1") == "ERR buried cut 3 can't take the same ore without cut 1"
+  expect mine.send("TRIAL") == cuts and mine.send("ROLLBACK end") == blend
+  mine.accepts(["DROP 3", "DROP 1", "COMMIT EXCEPT a small ship"])
+}
+
+test "a stale trial can lose a cut that another needs, but can't ship what that leaves buried" {
+  var mine = site.with_layered_pile()
+  mine.accepts(["BEGIN cape", "CUT top north 2 100", "CUT top north 2 50"])
+  mine.accepts(["ASSAY 2 1 fe=50 sio2=2 al2o3=1 p=0.06 lab"], "bo")
+  expect mine.send("DROP 1").starts_with("OK cuts=1 tonnes=50.000 fe=60.0000 ")
+  expect mine.send(each("BLEND", "COMMIT EXCEPT urgent"))
+    == "ERR stale cut 1 would now take different ore"
+  expect mine.send("REFRESH").starts_with("OK dropped=0 cuts=1 tonnes=50.000 fe=50.0000 ")
+}
+
+test "a drop changes no record, and nobody else's trial" {
+  var mine = site.with_layered_pile()
+  for who in ["ann", "bo"] {
+    mine.accepts(["BEGIN cape", "CUT top north 1 50", "CUT face north 3 150", "SAVEPOINT end"], who)
+  }
+
+  looks = ["PILES", "SHIPMENTS", "CUTS cape", "TRIAL", "STATIONS north", "ROLLBACK end"]
+  before = looks.map(look => mine.send(look, "bo"))
+  mine.accepts(["DROP 1"])
+  expect looks.map(look => mine.send(look, "bo")) == before
+}
+
 test "a commit takes the ore, records where it came from, and ends the trial" {
   var mine = site.with_layered_pile()
   mine.accepts(["BEGIN cape", "CUT top north 2 50", "CUT face north 1 150"])

@@ -140,6 +140,36 @@ pub fn Trial.undo(edit self) {
   @keep_first(@steps.size - 1)
 }
 
+// Takes out one cut, counting from 1. The others keep their ore, so this is refused if it would
+// leave one of them with ore that it can't reach. A stale trial can't commit anyway, so it may lose
+// any cut.
+pub fn Trial.drop_cut(edit self, yard: Yard, number: Size) {
+  if not 1 <= number <= @steps.size {
+    fail Refusal(:missing, "the trial has {@steps.size.with_noun("cut", "cuts")}")
+  }
+
+  rest = @steps[..number - 1] + @steps[number..]
+  if find_stale(yard, @steps) is none and find_stale(yard, rest) is some(at) {
+    // It comes after the dropped cut, so its number is still one higher than it would be in `rest`.
+    fail Refusal(:buried, "cut {at + 2} can't take the same ore without cut {number}")
+  }
+
+  @keep_first(number - 1)
+  @steps = rest
+}
+
+// The position of the first cut that can't be made, or that would take different ore.
+fn find_stale(yard: Yard, steps: [Step]) -> Size? {
+  var draft = copy yard
+  for at, step in steps {
+    // allow(lost-edit): the cuts are only being tried
+    cells = draft.dig(step.cut) catch _ { return at }
+    if cells != step.cells { return at }
+  }
+
+  none
+}
+
 // Tries the cuts afresh on the yard as it now is. The first that can't be made is dropped, with all
 // that follow it. Returns how many were dropped.
 pub fn Trial.refresh(edit self, yard: Yard) -> Size {
