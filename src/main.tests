@@ -652,3 +652,17 @@ test "cuts are dropped from a trial, and only the rest are shipped" {
       """)
   })
 }
+
+test "two controllers who each drop the cut that the other keeps can both commit at once" {
+  with_server(() => {
+    begin_rival_trials("cape", "dock")
+    _ = simulate(only: [], () => tasks.map([("ann", 1), ("bo", 2)], ((name, cut)) => {
+      expect send(name, "DROP {cut}").starts_with("OK cuts=1 ")
+      expect send(name, "COMMIT EXCEPT half each").starts_with("OK cuts=1 ")
+    }))
+
+    expect send("ann", "CUTS cape").starts_with("LIST 1\n1 face north 2 ")
+    expect send("ann", "CUTS dock").starts_with("LIST 1\n1 top north 1 ")
+    expect send("ann", "PILES") == emptied
+  })
+}

@@ -9,6 +9,7 @@ type Iron = Int where 59 <= it <= 65
 type Level = Int where 0 <= it <= 3
 type LotNumber = Int where 0 <= it <= 15
 type AssayNumber = Int where 1 <= it <= 3
+type CutNumber = Int where 0 <= it <= 4
 type Who = ann | bo
 type Mark = one | two
 
@@ -25,6 +26,7 @@ type Action =
   | savepoint(Mark)
   | roll_back(Mark)
   | undo
+  | drop(CutNumber)
   | refresh
   | commit(has_exception: Bool)
 
@@ -159,6 +161,11 @@ fn Model.after(self, plan: Plan) -> Piles {
   piles
 }
 
+fn Model.is_stale(self, plan: Plan) -> Bool {
+  _ = @after(plan) catch _ { return true }
+  false
+}
+
 fn Model.would_take(self, plan: Plan, cut: Dig) -> List<Grain> {
   var piles = @after(plan)
 
@@ -249,6 +256,14 @@ fn Model.act(edit self, edit plan: Plan, action: Action, lot: Int) {
       if plan.digs.is_empty() { fail Refused { code: "missing" } }
       plan.keep(plan.digs.size - 1)
     }
+    :drop(number) => {
+      if number == 0 or number > plan.digs.size { fail Refused { code: "missing" } }
+      var shorter = copy plan
+      _ = shorter.digs.remove(number - 1)
+      shorter.marks.retain((_, mark) => mark < number)
+      if @is_stale(shorter) and not @is_stale(plan) { fail Refused { code: "buried" } }
+      plan = shorter
+    }
     :refresh => {
       var fresh = Plan { ..plan, digs: [] }
       for (cut, _) in plan.digs {
@@ -294,6 +309,7 @@ fn request_for(action: Action, lot: Int) -> Text {
     :savepoint(mark) => "SAVEPOINT {mark.name}"
     :roll_back(mark) => "ROLLBACK {mark.name}"
     :undo => "UNDO"
+    :drop(number) => "DROP {number}"
     :refresh => "REFRESH"
     :commit(has_exception) => if has_exception { "COMMIT EXCEPT agreed" } else { "COMMIT" }
   }
@@ -391,7 +407,7 @@ fn compare(
       expect reply == "OK"
       expect_same_restatements(edit mine, model)
     }
-    :cut(_) | :savepoint(_) | :roll_back(_) | :undo => expect reply == "OK {progress}"
+    :cut(_) | :savepoint(_) | :roll_back(_) | :undo | :drop(_) => expect reply == "OK {progress}"
     :refresh => expect reply == "OK dropped={cuts_before - plan.digs.size} {progress}"
     :commit(_) => {
       expect reply == "OK {progress}"
@@ -475,4 +491,21 @@ test "following the ranking to a commit gives what the model says, through its t
   }
 
   compare_all(actions)
+}
+
+// The cuts are all in one pile, so that they often depend on each other.
+test "dropping a cut from a crowded trial gives what the model says" (
+  digs: [Dig; 4],
+  number: CutNumber,
+  lot: LotNumber,
+) {
+  var actions = List<(Who, Action)>()
+  for at, cut in digs {
+    actions.push((:ann, :cut(Dig { ..cut, pile: :north })))
+    if at == 1 { actions.push((:ann, :savepoint(:one))) }
+  }
+
+  if each(false, true) { actions.push((:bo, :assay(lot, 1, assay_of(61, 1, 1, 1)))) }
+  actions.extend([(:ann, :drop(number)), (:ann, each(:roll_back(:one), :follow_ranking(2)))])
+  compare_all(actions + [(:ann, :commit(false)), (:ann, :commit(true))])
 }
