@@ -43,3 +43,10 @@ class Client:
         reply = self.send(request)
         print(f"{request}: {time.monotonic() - began:.3f} s")
         return reply
+
+
+def promptly(client, request):
+    began = time.monotonic()
+    reply = client.timed(request)
+    assert time.monotonic() - began < 1, request
+    return reply

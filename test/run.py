@@ -7,7 +7,7 @@ import os
 import time
 from concurrent.futures import ThreadPoolExecutor
 
-from harness import Client, start
+from harness import Client, promptly, start
 
 PILES = int(os.environ.get("PILES", "1"))
 STATIONS, LAYERS, CUTS = 100, 250, 1000
@@ -58,9 +58,14 @@ def the_largest_trial_commits():
     assert len(client.timed("RANK 10000000 100")) == 100
 
     # A station holds ten of these cuts.
-    for cut in range(CUTS):
-        pile, turn = cut % piles, cut // piles
-        client.accepts(f"CUT face p{pile} {1 + turn // 10} 2500000")
+    cuts = [f"CUT face p{cut % piles} {1 + cut // piles // 10} 2500000" for cut in range(CUTS)]
+    for cut in cuts:
+        client.accepts(cut)
+
+    # The first cut helps to open the next station's face. Nothing needs the last but one.
+    assert promptly(client, "DROP 1").startswith(f"ERR buried cut {10 * piles + 1} ")
+    assert promptly(client, "DROP 999").startswith("OK cuts=999 tonnes=2497500000.000 fe=99.8755 ")
+    client.accepts(cuts[998])
 
     others_are_served_during_a_burst(client)
     assert len(client.timed("STATIONS p0")) == STATIONS

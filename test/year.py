@@ -5,9 +5,8 @@ LAYERS is how many layers each cut goes through, up to 250. ASSAYS is how many a
 first pile's lots has, up to 99.
 """
 import os
-import time
 
-from harness import Client, start
+from harness import Client, promptly, start
 
 LAYERS = int(os.environ.get("LAYERS", "50"))
 ASSAYS = int(os.environ.get("ASSAYS", "10"))
@@ -34,13 +33,6 @@ def fill(client):
         for _ in range(CUTS):
             client.accepts(f"CUT face p{pile} 1 10")
         client.accepts("COMMIT")
-
-
-def promptly(client, request):
-    began = time.monotonic()
-    reply = client.timed(request)
-    assert time.monotonic() - began < 1, request
-    return reply
 
 
 def correct(client):
