@@ -144,6 +144,18 @@ pub fn Trial.undo(edit self) {
 // leave one of them with ore that it can't reach. A stale trial can't commit anyway, so it may lose
 // any cut.
 pub fn Trial.drop_cut(edit self, yard: Yard, number: Size) {
+  spec was = old @steps
+
+  // Just that cut goes, and the others keep their order and their ore.
+  claim if succeeds { @steps == was[..number - 1] + was[number..] }
+  claim if fails { identical(self, old self) }
+  claim succeeds
+    == (1 <= number <= was.size
+      and (not can_be_dug(yard, was) or can_be_dug(yard, was[..number - 1] + was[number..])))
+
+  // A trial that could be dug is never left with ore that's out of reach.
+  claim if can_be_dug(yard, was) { can_be_dug(yard, @steps) }
+
   if not 1 <= number <= @steps.size {
     fail Refusal(:missing, "the trial has {@steps.size.with_noun("cut", "cuts")}")
   }
@@ -160,8 +172,12 @@ pub fn Trial.drop_cut(edit self, yard: Yard, number: Size) {
 
 // The position of the first cut that can't be made, or that would take different ore.
 fn find_stale(yard: Yard, steps: [Step]) -> Size? {
+  claim (result is none) == can_be_dug(yard, steps)
+
   var draft = copy yard
   for at, step in steps {
+    invariant can_be_dug(yard, steps[..at]) and is_left_by(draft, yard, steps[..at])
+
     // allow(lost-edit): the cuts are only being tried
     cells = draft.dig(step.cut) catch _ { return at }
     if cells != step.cells { return at }
