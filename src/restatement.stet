@@ -66,6 +66,7 @@ fn Restater.at_standing_grades(edit self, cells: [Cell]) -> List<Cell> {
 
   var today = List<Cell>()
   for at, cell in cells {
+    // Each cell so far has kept its lot and its weight, and has its lot's standing grade.
     invariant today.size == at and every i in 0..at {
       today[i].lot == cells[i].lot
         and today[i].tonnes == cells[i].tonnes
