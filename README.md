@@ -138,8 +138,10 @@ checked against them when it's opened, so they don't cover one that other code h
   cut takes nothing from a layer until all above it is gone. What's left keeps its order.
 - A trial is stale exactly when one of its cuts can't be made or would take different ore. Refreshing
   keeps the cuts before the first that can't be made, and undoing takes back just the last.
+- A `DROP` takes out just its cut, and the others keep their order and their ore. It never makes a trial
+  stale. Any of a trial's cuts can be dropped unless it would do that, and a refusal changes nothing.
 - A commit saves the session's own trial, with the very ore that was tried. Only a request that asks
-  for a write makes one, so trying cuts changes no pile.
+  for a write makes one, so trying or dropping cuts changes no pile or record.
 - An order's limits are saved as they were sent. A commit has an exception only if the controller
   gave one, and has their reason.
 - A lot that isn't withdrawn accepts an assay exactly when it has the next number, and a withdrawal
@@ -161,10 +163,11 @@ checked against them when it's opened, so they don't cover one that other code h
 the new cuts claim or a withdrawal takes back, and only an assay changes its grade. So are the totals,
 and that no record is erased or rewritten. A change that breaks one of these isn't saved.
 
-**Only tested:** ties in the ranking and cutting it to `count`, which savepoints are kept, parsing,
-replies and their rounding, which shipments `TRACE` finds and what it says they took, and who is
-recorded as signing. Most of those are compared with a kilogram-by-kilogram model of two piles and four
-grades. Simulated races, crashes and disk faults test that a confirmed write is kept, and that none is
-half done or applied twice. Another test checks that a token isn't sent back, logged or saved.
-test/run.py tries the built server at its limits, test/year.py that corrections and looking back answer
-within a second on a year's records, and test/upgrade.py that older data can be corrected.
+**Only tested:** ties in the ranking and cutting it to `count`, which savepoints are kept, which cut a
+refused `DROP` names, that a `DROP` leaves other controllers' trials alone, parsing, replies and their
+rounding, which shipments `TRACE` finds and what it says they took, and who is recorded as signing.
+Most of those are compared with a kilogram-by-kilogram model of two piles and four grades. Simulated
+races, crashes and disk faults test that a confirmed write is kept, and that none is half done or
+applied twice. Another test checks that a token isn't sent back, logged or saved. test/run.py tries the
+built server at its limits, where `DROP` has to answer within a second, test/year.py that corrections
+and looking back do too on a year's records, and test/upgrade.py that older data can be corrected.
