@@ -61,7 +61,9 @@ changes the ore or the grades that its cuts would take, it's *stale*, and can't 
 
 Dropping a cut never makes a trial stale. If a later cut couldn't take the same ore without it, as when
 it uncovered that cut's layer or opened its face, the `DROP` is refused with `ERR buried`. That names
-the later cut, so you can drop it first. A trial that's already stale can lose any cut.
+the later cut, so you can drop it first. A later face cut at the same station usually stops a `DROP`
+too, since even a kilogram of rounding counts. A trial that's already stale can lose any cut, but it
+stays stale if a later cut needed that one.
 
 A lot can be *corrected*. An *assay* gives it a new grade, which its ore in the yard has at once. A
 *withdrawal* takes all its layers back, even buried ones, unless a committed shipment has some of it.
@@ -108,47 +110,49 @@ memory. Data from before corrections were added opens as it is, but that older s
 data that has a correction.
 
 ## What's proved
-The proofs take the store library's word for its tables. They're about requests once they're parsed,
-and about records before they're written out as replies. Each rule is proved of the function that
-does the job. That the server calls it with the right values, and that the four grades aren't mixed up
-with each other, are only tested.
+The rules below share these gaps:
+- Each is proved of the function that does the job. Reading a request, passing that function the right
+  values, and rounding and writing the reply are only tested. So is keeping the four grades apart.
+- The proofs trust the store library, and assume that only this server has written the data. They
+  aren't checked again when the data is opened.
 
 **Of every saved change,** including any command that's added later (src/state.stet, src/ledger.stet):
-- At every station, tonnes deposited equal tonnes remaining plus tonnes reclaimed. The stations'
-  totals move by just what the change's new lots, withdrawn lots and shipments weigh.
-- Two shipments never claim the same ore. For each lot at each station, what's still lying there plus
-  what all the saved cuts claim is just what the lot laid, or nothing if it's withdrawn. What's lying
-  has the lot's latest grade, and what's claimed has one from its history.
-- A commit's ore is saved, and so is judged, at the grades that stand.
+- At every station, tonnes deposited equal tonnes remaining plus tonnes reclaimed. The whole yard's
+  totals move by just the weight that's deposited, withdrawn or shipped.
+- Two shipments never claim the same ore. At each station, what's left of a lot plus what has shipped
+  equals what was laid there. A withdrawn lot has no ore anywhere.
+- Ore in the yard has its lot's latest grade. A shipment is judged and saved at the grades that stand
+  when it commits.
 - A new lot's ore lies on top, spread evenly over just the stations that it names.
-- A commit's saved cuts were each in reach when their turn came, and the yard loses just their ore.
-  They're filed under that shipment, and its saved blend is the weighted sum of their ore.
-- No shipment holds a blend outside its limits without an exception.
+- A shipment's cuts were each in reach when their turn came, and the yard loses just their ore. Its
+  saved blend is the weighted average of that ore.
+- No shipment is committed outside its limits without an exception. A later assay can still put its
+  restated blend outside them.
 - An assay changes only the grade of its own lot's layers. A withdrawal removes only its own lot's
   layers, and the rest keep their order.
 - No ore moves without a deposit, a commit or a withdrawal. A shipment's limits, and a committed
   shipment and its cuts, never change. A lot's record is only added to, and not once it's withdrawn.
 
-The second, third and fifth are proved from an empty store on, through each change. A store isn't
-checked against them when it's opened, so they don't cover one that other code has edited.
-
 **Of today's commands:**
-- A cut can be made exactly when its station is in the pile, is in reach and holds enough. A face cut
-  needs one side clear of ore, and takes the same fraction of each layer, to within a kilogram. A top
-  cut takes nothing from a layer until all above it is gone. What's left keeps its order.
+- A trial that isn't stale or full accepts a cut exactly when its station is in the pile, is in reach
+  and holds enough.
+- A face cut needs one side clear of ore, and takes the same fraction of each layer, to within a
+  kilogram. A top cut takes nothing from a layer until all above it is gone. What's left keeps its order.
 - A trial is stale exactly when one of its cuts can't be made or would take different ore. Refreshing
   keeps the cuts before the first that can't be made, and undoing takes back just the last.
-- A `DROP` takes out just its cut, and the others keep their order and their ore. It never makes a trial
-  stale. Any of a trial's cuts can be dropped unless it would do that, and a refusal changes nothing.
+- A `DROP` takes out just its cut, and the others keep their order and their ore. A refused one changes
+  nothing.
+- A trial that isn't stale can drop a cut exactly when all its other cuts could still take the same
+  ore, to the kilogram. A stale trial can drop any cut, even if that makes a later cut stale.
 - A commit saves the session's own trial, with the very ore that was tried. Only a request that asks
   for a write makes one, so trying or dropping cuts changes no pile or record.
 - An order's limits are saved as they were sent. A commit has an exception only if the controller
   gave one, and has their reason.
-- A lot that isn't withdrawn accepts an assay exactly when it has the next number, and a withdrawal
-  exactly when no saved cut has any of its ore. Each is saved with the grade and reason that were sent.
-- A restated blend is the weighted sum of the shipment's saved cuts at today's grades, and is marked for
-  showing exactly when one of those grades differs. The shipment is offspec exactly when that blend is
-  beyond a limit that the committed blend wasn't beyond.
+- A lot that isn't withdrawn accepts an assay exactly when it has the next number, up to 100. It accepts
+  a withdrawal exactly when none of its ore has shipped. Each is saved as it was sent.
+- A restated blend is the weighted average of the shipment's ore at today's grades. A shipment counts as
+  restated exactly when one of those grades differs from the one that it was committed with. It's
+  offspec exactly when the restated blend is beyond a limit that the committed blend wasn't beyond.
 - Once a shipment is committed, other trials for it give no blend, ranking or view of a pile.
 - An open shipment accepts any trial that isn't stale and is within its limits. A new lot is accepted
   whenever its stations are in the pile, have room and each get a kilogram.
@@ -159,13 +163,13 @@ checked against them when it's opened, so they don't cover one that other code h
   limits.
 - No request runs until the library has accepted the connection's token.
 
-**Checked on every save, as well:** each cell gains just what a new lot lays there, and loses just what
-the new cuts claim or a withdrawal takes back, and only an assay changes its grade. So are the totals,
-and that no record is erased or rewritten. A change that breaks one of these isn't saved.
+**Checked on every save, as well:** a station gains only what a new lot lays there, and loses only what
+is shipped or withdrawn. Only an assay changes a grade. The yard's totals add up, and no lot, order or
+commit is erased or rewritten. A change that breaks one of these isn't saved.
 
-**Only tested:** ties in the ranking and cutting it to `count`, which savepoints are kept, which cut a
-refused `DROP` names, that a `DROP` leaves other controllers' trials alone, parsing, replies and their
-rounding, which shipments `TRACE` finds and what it says they took, and who is recorded as signing.
+**Only tested:** ties in the ranking, showing just its first `count`, which savepoints stay, which cut a
+refused `DROP` names, that a `DROP` leaves other controllers' trials alone, the totals that `PILES` adds
+up, which shipments `TRACE` finds and what it says they took, and who is recorded as signing.
 Most of those are compared with a kilogram-by-kilogram model of two piles and four grades. Simulated
 races, crashes and disk faults test that a confirmed write is kept, and that none is half done or
 applied twice. Another test checks that a token isn't sent back, logged or saved. test/run.py tries the
