@@ -35,3 +35,11 @@ test "a line with any one word replaced gets an answer" (word: Text, number: Int
 test "bytes that aren't text aren't a command" {
   expect parse([0xff, 0xfe]) fails Refusal { code: :unknown, .. }
 }
+
+test "a reason that shows as nothing is refused" {
+  var mine = site.with_layered_pile()
+  mine.accepts(["BEGIN cape", "CUT top north 1 5"])
+  request = each("COMMIT EXCEPT", "ASSAY 1 1 {site.lean}", "WITHDRAW 1")
+  blank = each("\u{3164}", "\u{2800}", "\u{ad}", "\u{115f}\u{1160}", "\u{ffa0} ...", "\u{fe0f}")
+  expect mine.send("{request} {blank}").starts_with("ERR bad ")
+}
