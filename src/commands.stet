@@ -3,7 +3,7 @@
 import ./ledger
 import ./lot { Assay, AssayNumber, Withdrawal }
 import ./ore { Grade }
-import ./shipment { Reason }
+import ./shipment { NewReason }
 import ./signature { Signature }
 import ./state { State }
 import ./target { Target }
@@ -14,10 +14,10 @@ import ./yard { Deposit }
 pub type Command =
   | add_pile(name: Name, length: Station)
   | deposit(Deposit)
-  | assay(lot: LotId, number: AssayNumber, grade: Grade, reason: Reason)
-  | withdraw(lot: LotId, reason: Reason)
+  | assay(lot: LotId, number: AssayNumber, grade: Grade, reason: NewReason)
+  | withdraw(lot: LotId, reason: NewReason)
   | order(shipment: Name, target: Target)
-  | commit(trial: Trial, exception: Reason?)
+  | commit(trial: Trial, exception: NewReason?)
 
 // Returns the reply.
 pub fn run(edit state: State, command: Command, signature: Signature) -> Text {

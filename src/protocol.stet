@@ -5,7 +5,7 @@ import ./lot { AssayNumber, max_assays }
 import ./ore { Analyte, Grade }
 import ./queries { Query, Survey }
 import ./refusal { Refusal }
-import ./shipment { Reason }
+import ./shipment { NewReason, Reason }
 import ./stack { Method }
 import ./target { GradeLimits, Target, TonnageLimits }
 import ./units { Amount, LotId, Name, Percent, Station, Thousandths, Tonnes }
@@ -20,7 +20,7 @@ pub type Request =
   | survey(Survey)
   | begin(shipment: Name)
   | in_trial(TrialRequest)
-  | commit(exception: Reason?)
+  | commit(exception: NewReason?)
   | abort
 
 pub type TrialRequest =
@@ -163,7 +163,7 @@ fn parse_ranking_size(word: Str) -> Size {
 }
 
 // A reason is shown to other controllers, so it can't hold anything that would drive a terminal.
-fn parse_reason(words: [Str], what: Str) -> Reason {
+fn parse_reason(words: [Str], what: Str) -> NewReason {
   text = words.join(" ")
   if text.char_list().any(c => c.is_unsafe_to_print()) {
     fail Refusal(:bad, "a reason can't have control characters")
