@@ -30,6 +30,8 @@ The other choice is to drop it and leave the trial stale, for `REFRESH` to dig t
   aimed tonnage, so a trial that has its tonnage gets an empty list, even if it's out of grade.
 - Rounding makes a trial stale, by even a kilogram.
 - A pile is never removed or resized, even when it's empty. An order and a commit are final too.
+- In a reason, a letter is one of Unicode's category L and a digit is one of Nd, so `½` or an emoji isn't
+  enough. An assay that was saved with no such character is `ERR bad` if it's sent again.
 - Any controller who has signed in may record an exception. There's no second approver.
 - The wrong tonnage is outside the limits, so it needs an exception as a wrong grade does.
 - A trial is lost when its connection ends, as it does after an hour of silence, at a restart, or if a

@@ -103,6 +103,8 @@ reply.
 | `SHIPMENTS [after]`, `SHIPMENT shipment` | Each one's status and any `offspec`, 100 at a time, or one's limits, blend and exception, and its `restated` blend if one of its lots' grades has changed |
 | `CUTS shipment`, `SOURCES shipment cut` | A committed shipment's cuts, or the lots that one of them took |
 
+A reason needs a letter or digit that shows, in any script.
+
 Tonnes and percentages have up to three decimals. There can be 100 piles of 100 stations, 250 layers
 at a station, 100 assays of a lot, and 1,000 cuts and 1,000 savepoints in a trial. A lot, a cut or an
 order can be ten million tonnes, and a line 1,024 bytes. Every record is saved on disk and also kept in

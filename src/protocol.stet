@@ -5,7 +5,7 @@ import ./lot { AssayNumber, max_assays }
 import ./ore { Analyte, Grade }
 import ./queries { Query, Survey }
 import ./refusal { Refusal }
-import ./shipment { NewReason, Reason }
+import ./shipment { NewReason }
 import ./stack { Method }
 import ./target { GradeLimits, Target, TonnageLimits }
 import ./units { Amount, LotId, Name, Percent, Station, Thousandths, Tonnes }
@@ -169,7 +169,8 @@ fn parse_reason(words: [Str], what: Str) -> NewReason {
     fail Refusal(:bad, "a reason can't have control characters")
   }
 
-  Reason.of(unicode.trim(text)) else fail Refusal(:bad, "{what} needs a reason")
+  NewReason.of(unicode.trim(text))
+    else fail Refusal(:bad, "{what} needs a reason with a letter or digit")
 }
 
 fn parse_amount(word: Str) -> Amount {

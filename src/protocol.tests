@@ -43,3 +43,10 @@ test "a reason that shows as nothing is refused" {
   blank = each("\u{3164}", "\u{2800}", "\u{ad}", "\u{115f}\u{1160}", "\u{ffa0} ...", "\u{fe0f}")
   expect mine.send("{request} {blank}").starts_with("ERR bad ")
 }
+
+test "one letter or digit of any script makes a reason, which is saved with the rest of it" {
+  var mine = site.with_layered_pile()
+  reason = each("x", "7", "ж", "买", "한", "\u{663}", "\u{3164}a\u{ad}", "#4 …")
+  mine.accepts(["WITHDRAW 1 {reason}"])
+  expect mine.send("HISTORY 1").ends_with(" reason={reason}")
+}
