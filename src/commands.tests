@@ -98,3 +98,17 @@ test "shipments are listed a hundred at a time" {
   expect first_page.starts_with("LIST 100\ns100 open\n") and first_page.ends_with("\ns199 open")
   expect mine.send("SHIPMENTS s199") == "LIST 1\ns200 open"
 }
+
+test "a different request with a used name or number isn't taken for a repeat" {
+  (saved, different) = each(
+    ("ASSAY 1 1 {site.lean} lab", "ASSAY 1 1 {site.rich} lab"),
+    ("ASSAY 1 1 {site.lean} lab", "ASSAY 1 1 {site.lean} umpire"),
+    ("PILE south 2", "PILE south 3"),
+    ("DEPOSIT 3 north 1 2 5 {site.lean}", "DEPOSIT 3 north 1 2 5.001 {site.lean}"),
+    ("ORDER bay tonnes=1/2/3 fe=1/2/3 p=0/0/1", "ORDER bay tonnes=1/2/3 p=0/0/1 fe=1/2/3"),
+  )
+  var mine = site.with_layered_pile()
+  mine.accepts([saved])
+  expect mine.send(different, "bo").starts_with("ERR conflict ")
+  expect mine.send(saved, "bo").starts_with("ERR exists ")
+}
