@@ -3,6 +3,7 @@
 import ./ledger
 import ./lot { Assay, AssayNumber, Withdrawal }
 import ./ore { Grade }
+import ./refusal { Refusal }
 import ./shipment { NewReason }
 import ./signature { Signature }
 import ./state { State }
@@ -18,6 +19,22 @@ pub type Command =
   | withdraw(lot: LotId, reason: NewReason)
   | order(shipment: Name, target: Target)
   | commit(trial: Trial, exception: NewReason?)
+
+// Whether the records have all that a command says, and it's one that answers a repeat with
+// `exists`.
+spec fn is_repeat(state: State, command: Command) -> Bool {
+  match command {
+    :add_pile(name, length) => state.yard.piles.row(name)?.length == length
+    :deposit(deposit) => state.lots.row(deposit.lot) is some(lot) and lot.deposit == deposit
+    :assay(id, number, grade, reason) => state.lots.row(id) is some(lot)
+      and lot.withdrawal is none
+      and lot.assays.get(number - 1) is some(saved)
+      and saved.grade == grade
+      and saved.reason == reason
+    :order(name, target) => state.shipments.row(name)?.target == target
+    :withdraw(_, _) | :commit(_, _) => false
+  }
+}
 
 // Returns the reply.
 pub fn run(edit state: State, command: Command, signature: Signature) -> Text {
@@ -52,6 +69,9 @@ pub fn run(edit state: State, command: Command, signature: Signature) -> Text {
       and load.exception == exception
       and load.signature == signature
   }
+
+  // `exists` means that what was sent is already saved, and a repeat is always told so.
+  claim (fails Refusal { code: :exists, .. }) == is_repeat(old state, command)
 
   match command {
     :add_pile(name, length) => state.yard.add_pile(name, length)

@@ -112,3 +112,53 @@ test "a different request with a used name or number isn't taken for a repeat" {
   expect mine.send(different, "bo").starts_with("ERR conflict ")
   expect mine.send(saved, "bo").starts_with("ERR exists ")
 }
+
+type Choice = Int where 1 <= it <= 2
+
+// Each part has so few values that requests often share a name or number, and differ in one part.
+type Write =
+  | pile(name: Choice, length: Choice)
+  | deposit(lot: Choice, pile: Choice, first: Choice, last: Choice, tonnes: Choice, iron: Choice)
+  | assay(lot: Choice, number: Choice, iron: Choice, reason: Choice)
+  | withdraw(lot: Choice, reason: Choice)
+  | order(name: Choice, tonnes: Choice, iron: Choice, is_iron_first: Bool)
+
+// Returns the name or number that the write uses up, and its line. `zeros` ends each decimal.
+fn Write.words(self, zeros: Str) -> (Text, Text) {
+  rest = "sio2=0 al2o3=0 p=0"
+  match self {
+    :pile(name, length) => ("pile {name}", "PILE p{name} {length}")
+    :deposit(lot, pile, first, last, tonnes, iron) =>
+      ("lot {lot}", "DEPOSIT {lot} p{pile} {first} {last} {tonnes}{zeros} fe={iron}{zeros} {rest}")
+    :assay(lot, number, iron, reason) =>
+      ("assay {lot} {number}", "ASSAY {lot} {number} fe={iron}{zeros} {rest} sheet {reason}")
+    :withdraw(lot, reason) => ("withdrawal {lot}", "WITHDRAW {lot} slip {reason}")
+    :order(name, tonnes, iron, is_iron_first) => {
+      limits = if is_iron_first { "fe=0/{iron}/3 p=0/0/1" } else { "p=0/0/1 fe=0/{iron}/3" }
+      ("order {name}", "ORDER s{name} tonnes=1/{tonnes}{zeros}/3 {limits}")
+    }
+  }
+}
+
+// This knows only which lines were accepted, and nothing of how they're stored.
+test "only a line that was accepted is told that it exists" (writes: List<Write>) {
+  var mine = site.after(["PILE p1 2"])
+  var accepted = Map<Text, Text>(), withdrawn = Set<Int>()
+  accepted["pile 1"] = "PILE p1 2"
+  for (controller, zeros) in [("ann", ""), ("bo", ".00")] {
+    for write in writes {
+      (key, line) = write.words("")
+      reply = mine.send(write.words(zeros).1, controller)
+      if write is :assay(lot, _, _, _) | :withdraw(lot, _) and withdrawn.has(lot) {
+        expect reply.starts_with("ERR withdrawn ")
+      } else if accepted.get(key) is some(saved) {
+        expect reply.starts_with(if line == saved { "ERR exists " } else { "ERR conflict " })
+      } else if reply == "OK" {
+        accepted[key] = line
+        if write is :withdraw(lot, _) { withdrawn.add(lot) }
+      } else {
+        expect reply.starts_with("ERR missing ") or reply.starts_with("ERR bad ")
+      }
+    }
+  }
+}

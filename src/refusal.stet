@@ -5,7 +5,8 @@ pub type Code =
   | denied     // The client hasn't signed in.
   | bad        // An argument is missing, malformed or out of range.
   | missing    // Nothing has that name or number.
-  | exists     // Something already has that name or number.
+  | exists     // This very request has been saved already.
+  | conflict   // A different request has been saved with that name or number.
   | buried     // The cut's method can't reach that ore yet.
   | short      // The station holds less than the cut asks for.
   | trial      // The command needs a trial and there's none, or the other way round.
