@@ -22,6 +22,7 @@ The other choice is to drop it and leave the trial stale, for `REFRESH` to dig t
 9. A confirmed correction is never lost, half done or applied twice.
 10. A `DROP` takes out just one cut, and every other cut keeps the very ore that it took.
 11. A `DROP` changes no pile, no record and nobody else's trial.
+12. `ERR exists` means that what I sent is already saved.
 
 ## Other rules
 - A top cut has no limit on the slope that it leaves.
@@ -56,7 +57,7 @@ The other choice is to drop it and leave the trial stale, for `REFRESH` to dig t
   may not be tied.
 - A deposit's spare kilograms go to its last stations, and each station has to get at least one.
 - A deposit's or an assay's four percentages can't add up to more than 100.
-- An assay whose number is used gets `ERR exists`, even if its grade differs from the one that's saved.
+- Reasons are compared as they're saved, so extra spaces don't make a conflict, but a capital does.
 - An assay is never refused for what it does to a shipment, and may repeat the current grade.
 - A trial whose lot is assayed, and then assayed back to the grade that was tried, isn't stale.
 - A trial doesn't prevent a withdrawal. A withdrawn layer no longer counts towards a station's 250.

@@ -78,7 +78,9 @@ A request is one line of words. The reply is `OK …`, or `LIST n` and then n li
 `ERR code explanation`. src/refusal.stet lists the codes for a refused request, which changes
 nothing. If the disk fails or memory runs short, the code is `down` (that request wasn't saved) or
 `unsure`. A write can't take effect twice, so it's safe to send one again after `unsure` or a lost
-reply.
+reply. A repeat of a `PILE`, `DEPOSIT`, `ASSAY` or `ORDER` that was saved is `ERR exists`, whoever sends
+it, and anything else with that name or number is `ERR conflict`. Numbers compare by value. Reasons
+count, and so does the order of an order's limits. Any assay of a withdrawn lot is `ERR withdrawn`.
 
 | Command | What it does |
 |-|-|

@@ -28,7 +28,8 @@ test "a refused deposit is told why, and leaves no ore" {
   var mine = site.after(["PILE north 4", "DEPOSIT 1 north 1 1 5 {grade}"])
   before = mine.send("STATIONS north")
   for (line, code) in [
-    ("DEPOSIT 1 north 2 2 5 {grade}", "exists"),
+    ("DEPOSIT 1 north 2 2 5 {grade}", "conflict"),
+    ("DEPOSIT 01 north 1 1 5.0 {grade}", "exists"),
     ("DEPOSIT 2 south 1 1 5 {grade}", "missing"),
     ("DEPOSIT 2 north 3 5 5 {grade}", "missing"),
     ("DEPOSIT 2 north 3 2 5 {grade}", "bad"),
@@ -66,7 +67,7 @@ test "the yard and each station have a size limit" {
 test "an order keeps its limits" {
   var mine = site.after(["ORDER cape tonnes=90/100/110.5 p=0/0/0.1 fe=61/62/64"])
   expect mine.send("ORDER cape tonnes=1/1/1 fe=1/2/3")
-    == "ERR exists there is already a shipment cape"
+    == "ERR conflict there is already a shipment cape, which differs"
   expect mine.send("SHIPMENT cape")
     == "LIST 1\ntarget tonnes=90.000/100.000/110.500 p=0.000/0.000/0.100 fe=61.000/62.000/64.000"
 }

@@ -1,6 +1,6 @@
 // One lot's record: its deposit, and the corrections that have been added to it since.
 import ./ore { Grade }
-import ./refusal { Refusal }
+import ./refusal { already_used, Refusal }
 import ./shipment { Reason }
 import ./signature { Signature }
 import ./units { Tonnes }
@@ -47,8 +47,9 @@ pub fn Lot.add_assay(edit self, number: AssayNumber, assay: Assay) {
   claim if succeeds { @assays == old @assays + [assay] and @grade() == assay.grade }
 
   @check_not_withdrawn()
-  if number <= @assays.size {
-    fail Refusal(:exists, "lot {@deposit.lot} already has an assay {number}")
+  if @assays.get(number - 1) is some(saved) {
+    is_repeat = saved.grade == assay.grade and saved.reason == assay.reason
+    fail already_used("lot {@deposit.lot} already has an assay {number}", is_repeat)
   }
 
   if number > @assays.size + 1 {

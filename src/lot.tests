@@ -20,7 +20,8 @@ test "a refused assay is told why, and changes nothing" {
   mine.accepts(["ASSAY 1 1 {lean} lab"])
   before = (mine.send("LOT 1"), mine.send("STATIONS north"))
   for (line, code) in [
-    ("ASSAY 1 1 {rich} lab", "exists"),
+    ("ASSAY 1 1 {lean} lab", "exists"),
+    ("ASSAY 1 1 {rich} lab", "conflict"),
     ("ASSAY 1 3 {rich} lab", "missing"),
     ("ASSAY 2 2 {rich} lab", "missing"),
     ("ASSAY 9 1 {rich} lab", "missing"),
@@ -44,7 +45,8 @@ test "a lot can have a hundred assays" {
   var mine = site.with_layered_pile()
   for n in 1..=100 { mine.accepts(["ASSAY 1 {n} fe={n} sio2=0 al2o3=0 p=0 lab"]) }
   expect mine.send("LOT 1").contains(" fe=100.0000 ")
-  expect mine.send("ASSAY 1 100 {lean} lab") == "ERR exists lot 1 already has an assay 100"
+  expect mine.send("ASSAY 1 100 {lean} lab")
+    == "ERR conflict lot 1 already has an assay 100, which differs"
 }
 
 test "an assay makes a trial stale only while a cut would take a different grade" {
@@ -104,7 +106,8 @@ test "a withdrawn lot keeps its number, and can't be corrected again" {
   expect mine.send(each("WITHDRAW 1 typo", "ASSAY 1 {each(1..=3)} {rich} lab"))
     == "ERR withdrawn it was withdrawn by=ann at=1970-01-01T00:00:00.000Z"
   expect mine.send("ASSAY 1 101 {rich} lab").starts_with("ERR bad ")
-  expect mine.send("DEPOSIT 1 north 1 1 5 {lean}") == "ERR exists there is already a lot 1"
+  expect mine.send("DEPOSIT 1 north 1 3 300 {lean}") == "ERR exists there is already a lot 1"
+  expect mine.send("DEPOSIT 1 north 1 1 5 {lean}").starts_with("ERR conflict ")
 }
 
 test "a withdrawal makes a trial stale only if it changes what a cut takes" {

@@ -34,7 +34,8 @@ test "a pile survives a power failure, and its name can't be used again" {
     power_loss()
     start([])
     sign_in("cy")
-    expect send("cy", "PILE north 9") == "ERR exists there is already a pile north"
+    expect send("cy", "PILE north 4") == "ERR exists there is already a pile north"
+    expect send("cy", "PILE north 9") == "ERR conflict there is already a pile north, which differs"
     expect send("cy", "PILES")
       == "LIST 1\nnorth stations=4 deposited=0.000 remaining=0.000 reclaimed=0.000"
   })
@@ -408,7 +409,7 @@ test "lots are corrected before and after they're shipped" {
       > ASSAY 3 1 fe=58 sio2=8 al2o3=4 p=0.12 lab sheet 43
       ERR withdrawn
       > DEPOSIT 3 north 1 1 900 fe=58 sio2=8 al2o3=4 p=0.12
-      ERR exists
+      ERR conflict
       > LOT 3
       OK pile=north first=2 last=2 tonnes=9000.000 fe=58.0000 sio2=8.0000 al2o3=4.0000 p=0.1200 by=ann at=… withdrawn
       > TRACE 3
@@ -493,7 +494,8 @@ test "of two assays with the same number, one is saved whole" {
         () => send("bo", "ASSAY 1 1 fe=64 sio2=4 al2o3=2 p=0.1 lab"),
       ),
     )
-    expect [anns, bos].sorted() == ["ERR exists lot 1 already has an assay 1", "OK"]
+    expect [anns, bos].sorted()
+      == ["ERR conflict lot 1 already has an assay 1, which differs", "OK"]
     (iron, winner) = if anns == "OK" { (60, "ann") } else { (64, "bo") }
     expect outline(send("ann", "HISTORY 1")).lines()[2..]
       == ["assay 1 fe={iron}.0000 sio2=4.0000 al2o3=2.0000 p=0.1000 by={winner} at=… reason=lab"]

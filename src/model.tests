@@ -214,7 +214,10 @@ fn Model.lot_to_correct(self, lot: Int) -> Lot {
 
 fn Model.assay(edit self, lot: Int, number: Int, grade: [Int; 4]) {
   grades = @lot_to_correct(lot).grades
-  if number < grades.size { fail Refused { code: "exists" } }
+  if number < grades.size {
+    fail Refused { code: if grades[number] == grade { "exists" } else { "conflict" } }
+  }
+
   if number > grades.size { fail Refused { code: "missing" } }
   @lots[lot] = Lot { grades: grades + [grade] }
   @piles = @piles.map(pile => pile.map(station => @at_todays_grades(station)))

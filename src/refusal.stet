@@ -23,4 +23,10 @@ pub data Refusal { code: Code, explanation: Text }
 
 pub fn Refusal.new(code: Code, take explanation: Text) -> Refusal { Refusal { code, explanation } }
 
+// For a request whose name or number is in use, as `taken` says. It's a repeat if it matches what
+// was saved there.
+pub fn already_used(taken: Str, is_repeat: Bool) -> Refusal {
+  if is_repeat { Refusal(:exists, taken) } else { Refusal(:conflict, "{taken}, which differs") }
+}
+
 pub fn Refusal.reply(self) -> Text { "ERR {@code.name} {@explanation}" }

@@ -4,7 +4,7 @@ import server/store
 import ./ledger
 import ./lot { Assay, AssayNumber, Lot, Withdrawal }
 import ./ore { Cell, Grade }
-import ./refusal { Refusal }
+import ./refusal { already_used, Refusal }
 import ./sequence
 import ./shipment { Load, Reason, Shipment }
 import ./signature { Signature }
@@ -159,8 +159,8 @@ pub fn State.record_deposit(edit self, deposit: Deposit, signature: Signature) {
   claim if succeeds { @lots.row(deposit.lot) == Lot { deposit, signature } }
   claim if succeeds and ledger.balances(old self) { ledger.balances(self) }
 
-  if @lots.has(deposit.lot) {
-    fail Refusal(:exists, "there is already a lot {deposit.lot}")
+  if @lots.get(deposit.lot) is some(saved) {
+    fail already_used("there is already a lot {deposit.lot}", saved.deposit == deposit)
   }
 
   @yard.deposit(deposit)
@@ -219,7 +219,10 @@ pub fn State.shipment(self, name: Name) -> Shipment {
 }
 
 pub fn State.record_order(edit self, name: Name, target: Target) {
-  if @shipments.has(name) { fail Refusal(:exists, "there is already a shipment {name}") }
+  if @shipments.get(name) is some(saved) {
+    fail already_used("there is already a shipment {name}", saved.target == target)
+  }
+
   @shipments.insert(name, Shipment(target))
 }
 

@@ -1,7 +1,7 @@
 // The stockpiles as they stand.
 import server/store
 import ./ore { Cell, Grade }
-import ./refusal { Refusal }
+import ./refusal { already_used, Refusal }
 import ./stack {
   held, is_dug_from_top, kilograms_deposited, kilograms_reclaimed, left_of, max_layers, Method,
   regraded, Stack, taken_from, without,
@@ -57,7 +57,10 @@ pub Yard is store.Tables
 pub fn Yard.new() -> Yard { Yard {} }
 
 pub fn Yard.add_pile(edit self, name: Name, length: Station) {
-  if @piles.has(name) { fail Refusal(:exists, "there is already a pile {name}") }
+  if @piles.get(name) is some(saved) {
+    fail already_used("there is already a pile {name}", saved.length == length)
+  }
+
   if @piles.size() >= max_piles { fail Refusal(:full, "the yard has {max_piles} piles") }
   @piles.insert(name, Pile { length })
 }
