@@ -147,3 +147,15 @@ test "a lot's history has every grade that it has had, and who gave it" {
   expect mine.send("HISTORY 9") == "ERR missing there is no lot 9"
   expect mine.send("HISTORY") == "ERR bad usage: HISTORY lot"
 }
+
+test "a mistyped deposit is mended where it lies, so a top cut gets the ore that's really on top" {
+  var mine = site.after([
+    "PILE north 1",
+    "DEPOSIT 1 north 1 1 10000 {lean}",
+    "DEPOSIT 2 north 1 1 1000 {rich}",
+    "ORDER cape tonnes=400/500/600 fe=59/60/61",
+  ])
+  mine.accepts(["REPLACE 1 3 1000 meant 1000", "BEGIN cape"])
+  expect mine.send("CUT top north 1 500").starts_with("OK cuts=1 tonnes=500.000 fe=64.0000 ")
+  expect mine.send("COMMIT") == "ERR limits fe-high needs COMMIT EXCEPT reason"
+}
