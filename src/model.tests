@@ -7,7 +7,7 @@ type Place = Int where 1 <= it <= 3
 type Kilograms = Int where 1 <= it <= 6
 type Iron = Int where 59 <= it <= 65
 type Level = Int where 0 <= it <= 3
-type LotNumber = Int where 0 <= it <= 15
+type LotNumber = Int where 0 <= it <= 16
 type AssayNumber = Int where 1 <= it <= 3
 type CutNumber = Int where 0 <= it <= 4
 type Who = ann | bo
@@ -21,6 +21,7 @@ type Action =
   | spread(pile: Pile, first: Place, last: Place, kilograms: Kilograms, assay: Assay)
   | assay(lot: LotNumber, number: AssayNumber, assay: Assay)
   | withdraw(lot: LotNumber)
+  | replace(lot: LotNumber, kilograms: Kilograms)
   | cut(Dig)
   | follow_ranking(bite: Kilograms)
   | savepoint(Mark)
@@ -242,6 +243,31 @@ fn Model.withdraw(edit self, lot: Int) {
   }
 }
 
+// The new lot's kilograms are dealt out as a deposit's are, but go in where the old lot's began.
+fn Model.replace(edit self, mistaken: Int, lot: Int, kilograms: Int) {
+  grade = @lot_to_correct(mistaken).grades.last() else panic("it was laid")
+  var places = List<(Int, Int, Int)>()
+  for pile, stations in @piles {
+    for station, grains in reverse stations {
+      if grains.find_where(grain => grain.lot == mistaken) is some(height) {
+        places.push((pile, station, height))
+      }
+    }
+  }
+
+  var mended = copy self
+  mended.withdraw(mistaken)
+  if kilograms < places.size { fail Refused { code: "bad" } }
+  for dealt in 0..kilograms {
+    (pile, station, height) = places[dealt % places.size]
+    mended.piles[pile][station].insert(height, Grain { lot, grade })
+    mended.deposited[pile] += 1
+  }
+
+  mended.lots[lot] = Lot { grades: [grade] }
+  self = mended
+}
+
 // Takes an action in the model, and fails if the server should refuse it.
 fn Model.act(edit self, edit plan: Plan, action: Action, lot: Int) {
   match action {
@@ -251,6 +277,7 @@ fn Model.act(edit self, edit plan: Plan, action: Action, lot: Int) {
       @lay(pile, first, last, kilograms, Grain { lot, grade: assay.grade() })
     :assay(id, number, assay) => @assay(id, number, assay.grade())
     :withdraw(id) => @withdraw(id)
+    :replace(id, kilograms) => @replace(id, lot, kilograms)
     :cut(cut) => plan.digs.push((cut, @would_take(plan, cut)))
     :follow_ranking(_) => _ = @after(plan)
     :savepoint(mark) => plan.marks[mark.name] = plan.digs.size
@@ -307,6 +334,7 @@ fn request_for(action: Action, lot: Int) -> Text {
       "DEPOSIT {lot} {pile.name} {first} {last} {deposit_words(kilograms, assay)}"
     :assay(id, number, assay) => "ASSAY {id} {number}{grade_words(assay)} lab"
     :withdraw(id) => "WITHDRAW {id} typo"
+    :replace(id, kilograms) => "REPLACE {id} {lot} {thousandths(kilograms)} typo"
     :cut(cut) => "CUT {cut.words()}"
     :follow_ranking(bite) => "RANK {thousandths(bite)}"
     :savepoint(mark) => "SAVEPOINT {mark.name}"
@@ -406,7 +434,7 @@ fn compare(
   progress = "cuts={plan.digs.size} {judge(plan.grains())}"
   match action {
     :deposit(_, _, _, _) | :spread(_, _, _, _, _) => expect reply == "OK"
-    :assay(_, _, _) | :withdraw(_) => {
+    :assay(_, _, _) | :withdraw(_) | :replace(_, _) => {
       expect reply == "OK"
       expect_same_restatements(edit mine, model)
     }
@@ -494,6 +522,24 @@ test "following the ranking to a commit gives what the model says, through its t
   }
 
   compare_all(actions)
+}
+
+// Lot 10 is spread over the north pile, and lot 11 covers part of it.
+test "replacing a buried lot, and then its replacement, gives what the model says" (
+  weights: [Kilograms; 2],
+  cut: Dig,
+) {
+  compare_all([
+    (:ann, :spread(:north, 1, 3, 5, assay_of(59, 3, 3, 3))),
+    (:ann, :spread(:north, 2, 3, 3, assay_of(65, 0, 0, 0))),
+    (:bo, :assay(10, 1, assay_of(61, 1, 1, 1))),
+    (:ann, :refresh),
+    (:ann, :cut(cut)),
+    (:ann, each(:undo, :commit(true))),
+    (:bo, :replace(10, weights[0])),
+    (:bo, :replace(16, weights[1])),
+    (:bo, :refresh),
+  ])
 }
 
 // The cuts are all in one pile, so that they often depend on each other.
