@@ -23,6 +23,7 @@ The other choice is to drop it and leave the trial stale, for `REFRESH` to dig t
 10. A `DROP` takes out just one cut, and every other cut keeps the very ore that it took.
 11. A `DROP` changes no pile, no record and nobody else's trial.
 12. `ERR exists` means that what I sent is already saved.
+13. A replacement is saved whole and once, and moves no other lot's ore.
 
 ## Other rules
 - A top cut has no limit on the slope that it leaves.
@@ -65,6 +66,8 @@ The other choice is to drop it and leave the trial stale, for `REFRESH` to dig t
 - `SHIPMENT` is restated while any of its lots' grades differs, even if the changes cancel out.
 - An excepted shipment is `offspec` only for a new breach, and not for its old one getting worse.
 - A lot's weight can't be corrected once some of it has shipped.
+- A replacement may weigh the same as the old lot, and a cut that took the old lot is stale even then.
+  It starts with no assays, and `LOT` names whoever replaced it. A `DEPOSIT` is never a repeat of it.
 - A grade's limits need `low < aim < high`, except that `low` and `aim` may both be 0. Tonnage limits
   may be equal.
 - Wrong tokens are slowed only from public addresses, so not on a private network or through a tunnel.

@@ -67,6 +67,10 @@ stays stale if a later cut needed that one.
 
 A lot can be *corrected*. An *assay* gives it a new grade, which its ore in the yard has at once. A
 *withdrawal* takes all its layers back, even buried ones, unless a committed shipment has some of it.
+A *replacement* mends a wrong weight: it withdraws the lot, and lays a new one with the same pile,
+stations and current grade just where the old one lay. A wrong pile or wrong stations can't be mended in
+place, since a lot that's withdrawn and deposited again lies on top.
+
 A committed shipment keeps its record, and its *restated* blend is the same ore at today's grades. It's
 *offspec* while that has a breach that the committed blend didn't have.
 
@@ -78,9 +82,10 @@ A request is one line of words. The reply is `OK …`, or `LIST n` and then n li
 `ERR code explanation`. src/refusal.stet lists the codes for a refused request, which changes
 nothing. If the disk fails or memory runs short, the code is `down` (that request wasn't saved) or
 `unsure`. A write can't take effect twice, so it's safe to send one again after `unsure` or a lost
-reply. A repeat of a `PILE`, `DEPOSIT`, `ASSAY` or `ORDER` that was saved is `ERR exists`, whoever sends
-it, and anything else with that name or number is `ERR conflict`. Numbers compare by value. Reasons
-count, and so does the order of an order's limits. Any assay of a withdrawn lot is `ERR withdrawn`.
+reply. A repeat of a `PILE`, `DEPOSIT`, `ASSAY`, `REPLACE` or `ORDER` that was saved is `ERR exists`,
+whoever sends it, and anything else with that name or number is `ERR conflict`. Numbers compare by
+value. Reasons count, and so does the order of an order's limits. Any assay of a withdrawn lot is
+`ERR withdrawn`.
 
 | Command | What it does |
 |-|-|
@@ -89,6 +94,7 @@ count, and so does the order of an order's limits. Any assay of a withdrawn lot 
 | `DEPOSIT lot pile first last tonnes fe=% sio2=% al2o3=% p=%` | Spreads a lot evenly over stations `first` through `last` |
 | `ASSAY lot n fe=% sio2=% al2o3=% p=% reason` | Gives a lot a new grade. `n` counts that lot's assays from 1, and can't repeat or skip |
 | `WITHDRAW lot reason` | Takes back a deposit. The lot's number stays used, and it can't be corrected again |
+| `REPLACE old new tonnes reason` | Withdraws lot `old`, and spreads lot `new` evenly in its place, even at a full station. The first line of the new lot's `HISTORY` ends with `replaces=old` |
 | `ORDER shipment tonnes=low/aim/high fe=low/aim/high …` | Adds a shipment, with limits on one or more of the four analytes |
 | `BEGIN shipment`, `ABORT` | Starts or drops a trial |
 | `CUT top\|face pile station tonnes` | Tries a cut, and gives the running blend |

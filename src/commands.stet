@@ -9,7 +9,7 @@ import ./signature { Signature }
 import ./state { State }
 import ./target { Target }
 import ./trial { Trial }
-import ./units { LotId, Name, Station }
+import ./units { Amount, LotId, Name, Station }
 import ./yard { Deposit }
 
 pub type Command =
@@ -17,6 +17,7 @@ pub type Command =
   | deposit(Deposit)
   | assay(lot: LotId, number: AssayNumber, grade: Grade, reason: NewReason)
   | withdraw(lot: LotId, reason: NewReason)
+  | replace(old_lot: LotId, new_lot: LotId, tonnes: Amount, reason: NewReason)
   | order(shipment: Name, target: Target)
   | commit(trial: Trial, exception: NewReason?)
 
@@ -25,12 +26,17 @@ pub type Command =
 spec fn is_repeat(state: State, command: Command) -> Bool {
   match command {
     :add_pile(name, length) => state.yard.piles.row(name)?.length == length
-    :deposit(deposit) => state.lots.row(deposit.lot) is some(lot) and lot.deposit == deposit
+    :deposit(deposit) =>
+      state.lots.row(deposit.lot) is some(lot) and lot.deposit == deposit and lot.replaces is none
     :assay(id, number, grade, reason) => state.lots.row(id) is some(lot)
       and lot.withdrawal is none
       and lot.assays.get(number - 1) is some(saved)
       and saved.grade == grade
       and saved.reason == reason
+    :replace(old_id, new_id, tonnes, reason) => state.lots.row(new_id) is some(lot)
+      and lot.replaces == old_id
+      and lot.deposit.tonnes == tonnes
+      and state.lots.row(old_id)?.withdrawal?.reason == reason
     :order(name, target) => state.shipments.row(name)?.target == target
     :withdraw(_, _) | :commit(_, _) => false
   }
@@ -79,6 +85,8 @@ pub fn run(edit state: State, command: Command, signature: Signature) -> Text {
     :assay(id, number, grade, reason) =>
       state.record_assay(id, number, Assay { grade, reason, signature })
     :withdraw(id, reason) => state.record_withdrawal(id, Withdrawal { reason, signature })
+    :replace(old_id, new_id, tonnes, reason) =>
+      state.record_replacement(old_id, new_id, tonnes, Withdrawal { reason, signature })
     :order(shipment, target) => state.record_order(shipment, target)
     :commit(tried, exception) => state.commit(tried.shipment, tried.steps, exception, signature)
   }

@@ -122,6 +122,7 @@ type Write =
   | deposit(lot: Choice, pile: Choice, first: Choice, last: Choice, tonnes: Choice, iron: Choice)
   | assay(lot: Choice, number: Choice, iron: Choice, reason: Choice)
   | withdraw(lot: Choice, reason: Choice)
+  | replace(old_lot: Choice, step: Choice, tonnes: Choice, reason: Choice)
   | order(name: Choice, tonnes: Choice, iron: Choice, is_iron_first: Bool)
 
 // Returns the name or number that the write uses up, and its line. `zeros` ends each decimal.
@@ -134,6 +135,8 @@ fn Write.words(self, zeros: Str) -> (Text, Text) {
     :assay(lot, number, iron, reason) =>
       ("assay {lot} {number}", "ASSAY {lot} {number} fe={iron}{zeros} {rest} sheet {reason}")
     :withdraw(lot, reason) => ("withdrawal {lot}", "WITHDRAW {lot} slip {reason}")
+    :replace(lot, step, tonnes, reason) =>
+      ("lot {lot + step}", "REPLACE {lot} {lot + step} {tonnes}{zeros} slip {reason}")
     :order(name, tonnes, iron, is_iron_first) => {
       limits = if is_iron_first { "fe=0/{iron}/3 p=0/0/1" } else { "p=0/0/1 fe=0/{iron}/3" }
       ("order {name}", "ORDER s{name} tonnes=1/{tonnes}{zeros}/3 {limits}")
@@ -152,11 +155,15 @@ test "only a line that was accepted is told that it exists" (writes: List<Write>
       reply = mine.send(write.words(zeros).1, controller)
       if write is :assay(lot, _, _, _) | :withdraw(lot, _) and withdrawn.has(lot) {
         expect reply.starts_with("ERR withdrawn ")
+      } else if write is :replace(lot, _, _, _) and not accepted.has("lot {lot}") {
+        expect reply.starts_with("ERR missing ")
       } else if accepted.get(key) is some(saved) {
         expect reply.starts_with(if line == saved { "ERR exists " } else { "ERR conflict " })
+      } else if write is :replace(lot, _, _, _) and withdrawn.has(lot) {
+        expect reply.starts_with("ERR withdrawn ")
       } else if reply == "OK" {
         accepted[key] = line
-        if write is :withdraw(lot, _) { withdrawn.add(lot) }
+        if write is :withdraw(lot, _) | :replace(lot, _, _, _) { withdrawn.add(lot) }
       } else {
         expect reply.starts_with("ERR missing ") or reply.starts_with("ERR bad ")
       }

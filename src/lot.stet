@@ -3,7 +3,7 @@ import ./ore { Grade }
 import ./refusal { already_used, Refusal }
 import ./shipment { Reason }
 import ./signature { Signature }
-import ./units { Tonnes }
+import ./units { LotId, Tonnes }
 import ./yard { Deposit }
 
 pub const max_assays = 100
@@ -19,6 +19,7 @@ pub data Lot {
   signature: Signature,
   assays: List<Assay> = [],  // oldest first
   withdrawal: Withdrawal? = none,
+  replaces: LotId? = none,  // the lot that was withdrawn to make way for this one
 }
 
 // The grade that stands today.
@@ -38,6 +39,7 @@ pub fn Lot.extends(self, earlier: Lot) -> Bool {
   if earlier.withdrawal is not none { return self == earlier }
   @deposit == earlier.deposit
     and @signature == earlier.signature
+    and @replaces == earlier.replaces
     and @assays.first_items(earlier.assays.size) == earlier.assays
 }
 

@@ -159,3 +159,63 @@ test "a mistyped deposit is mended where it lies, so a top cut gets the ore that
   expect mine.send("CUT top north 1 500").starts_with("OK cuts=1 tonnes=500.000 fe=64.0000 ")
   expect mine.send("COMMIT") == "ERR limits fe-high needs COMMIT EXCEPT reason"
 }
+
+test "a replacement keeps its place at a full station" {
+  var mine = site.after(["PILE north 2"])
+  for lot in 1..=250 { mine.accepts(["DEPOSIT {lot} north 1 2 2 {lean}"]) }
+  lot = each(1, 7, 250)
+  before = mine.send("LAYERS north 2")
+  mine.accepts(["REPLACE {lot} 251 10.001 typo"])
+  expect mine.send("LAYERS north 2")
+    == before.replace("lot={lot} tonnes=1.000 ", "lot=251 tonnes=5.001 ")
+}
+
+test "a refused replacement is told the first thing that's wrong, and changes nothing" {
+  var mine = site.with_layered_pile()
+  mine.accepts(["BEGIN cape", "CUT top north 3 0.001", "COMMIT EXCEPT a sample"])
+  mine.accepts(["DEPOSIT 3 north 1 3 3 {lean}", "WITHDRAW 3 typo"])
+  looks = ["HISTORY 1", "HISTORY 2", "HISTORY 3", "LOT 4", "STATIONS north", "PILES"]
+  before = looks.map(look => mine.send(look))
+  for (line, code) in [
+    ("REPLACE 9 1 5", "bad"),
+    ("REPLACE 9 1", "bad"),
+    ("REPLACE 9 1 0 typo", "bad"),
+    ("REPLACE 9 1 10000000.001 typo", "bad"),
+    ("REPLACE 9 -1 5 typo", "bad"),
+    ("REPLACE 9 1 0.002 typo", "missing"),
+    ("REPLACE 9 9 0.002 typo", "missing"),
+    ("REPLACE 3 1 0.002 typo", "conflict"),
+    ("REPLACE 2 3 0.002 typo", "conflict"),
+    ("REPLACE 1 1 300 typo", "conflict"),
+    ("REPLACE 3 4 0.002 typo", "withdrawn"),
+    ("REPLACE 2 4 0.002 typo", "shipped"),
+    ("REPLACE 1 4 0.002 typo", "bad"),
+  ] {
+    expect mine.send(line).starts_with("ERR {code} ")
+  }
+
+  expect looks.map(look => mine.send(look)) == before
+  mine.accepts(["REPLACE 1 4 0.003 typo"])
+}
+
+test "a replacement is still a repeat however its lot has been corrected since" {
+  var mine = site.with_layered_pile()
+  mine.accepts(["REPLACE 1 3 30 typo", "ASSAY 3 1 {rich} lab"])
+  mine.accepts([each("ASSAY 3 2 {lean} umpire", "WITHDRAW 3 typo", "REPLACE 3 4 30 typo")])
+  expect mine.send("REPLACE 1 3 30.0  typo", "bo") == "ERR exists there is already a lot 3"
+  different = each(
+    "REPLACE 1 3 30 Typo",
+    "REPLACE 2 3 30 typo",
+    "REPLACE 3 3 30 typo",
+    "DEPOSIT 3 north 1 3 30 {lean}",
+  )
+  expect mine.send(different) == "ERR conflict there is already a lot 3, which differs"
+  expect mine.send("HISTORY 3").lines()[1]
+    == "deposit fe=60.0000 sio2=6.0000 al2o3=3.0000 p=0.1000 by=ann at=1970-01-01T00:00:00.000Z replaces=1"
+}
+
+test "a withdrawal and a deposit that match a replacement aren't taken for one" {
+  var mine = site.with_layered_pile()
+  mine.accepts(["WITHDRAW 1 typo", "DEPOSIT 3 north 1 3 30 {lean}"])
+  expect mine.send("REPLACE 1 3 30 typo").starts_with("ERR conflict ")
+}

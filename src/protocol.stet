@@ -57,6 +57,14 @@ pub fn parse(line: [u8]) -> Request {
     )
     ["WITHDRAW", lot, ..] =>
       :command(:withdraw(parse_lot(lot), parse_reason(words[2..], "a withdrawal")))
+    ["REPLACE", old_lot, new_lot, tonnes, ..] => :command(
+      :replace(
+        parse_lot(old_lot),
+        parse_lot(new_lot),
+        parse_amount(tonnes),
+        parse_reason(words[4..], "a replacement"),
+      )
+    )
     ["ORDER", shipment, tonnes, _, ..] =>
       :command(:order(parse_name(shipment), parse_target(tonnes, words[3..])))
     ["PILES"] => :query(:piles)
@@ -100,6 +108,7 @@ table usage(command: Str) -> Str? {
   "DEPOSIT"   => "DEPOSIT lot pile first last tonnes fe=% sio2=% al2o3=% p=%"
   "ASSAY"     => "ASSAY lot n fe=% sio2=% al2o3=% p=% reason"
   "WITHDRAW"  => "WITHDRAW lot reason"
+  "REPLACE"   => "REPLACE old new tonnes reason"
   "ORDER"     => "ORDER shipment tonnes=low/aim/high analyte=low/aim/high..."
   "PILES"     => "PILES"
   "STATIONS"  => "STATIONS pile"

@@ -4,6 +4,7 @@ const sample_lines: [Str] = [
   "PILE south 100",
   "DEPOSIT 3 north 1 3 300 fe=60 sio2=6 al2o3=3 p=0.1",
   "ASSAY 1 1 fe=61 sio2=5 al2o3=3 p=0.1 lab sheet",
+  "REPLACE 1 4 30 weighbridge slip",
   "WITHDRAW 2 wrong pile",
   "ORDER pier tonnes=1/2/3 fe=61/62/63 p=0/0/1",
   "LAYERS north 1",
@@ -39,7 +40,7 @@ test "bytes that aren't text aren't a command" {
 test "a reason that shows as nothing is refused" {
   var mine = site.with_layered_pile()
   mine.accepts(["BEGIN cape", "CUT top north 1 5"])
-  request = each("COMMIT EXCEPT", "ASSAY 1 1 {site.lean}", "WITHDRAW 1")
+  request = each("COMMIT EXCEPT", "ASSAY 1 1 {site.lean}", "WITHDRAW 1", "REPLACE 1 3 5")
   blank = each("\u{3164}", "\u{2800}", "\u{ad}", "\u{115f}\u{1160}", "\u{ffa0} ...", "\u{fe0f}")
   expect mine.send("{request} {blank}").starts_with("ERR bad ")
 }

@@ -111,6 +111,7 @@ fn describe_lot(state: State, id: LotId) -> Text {
 
 fn list_history(lot: Lot) -> List<Text> {
   var lines: List<Text> = ["deposit {lot.deposit.grade.describe()} {lot.signature.describe()}"]
+  if lot.replaces is some(id) { lines[0].add(" replaces={id}") }
   for at, assay in lot.assays {
     lines.push(
       "assay {at + 1} {assay.grade.describe()} {assay.signature.describe()} reason={assay.reason}"

@@ -45,6 +45,14 @@ pub fn Stack.add_layer(edit self, cell: Cell) {
   @deposited += cell.tonnes
 }
 
+// Moves the top layer down, so that `height` layers lie under it.
+pub fn Stack.sink_top_layer(edit self, height: Size) {
+  require height < @layers.size
+
+  top = @layers.pop() else never
+  @layers.insert(height, top)
+}
+
 // The same layers in the same order, with one lot's at a new grade.
 pub spec fn regraded(layers: [Cell], lot: LotId, grade: Grade) -> [Cell] {
   claim every other: LotId, wanted: Grade? {

@@ -11,7 +11,7 @@ import ./signature { Signature }
 import ./stack { kilograms_deposited, kilograms_reclaimed }
 import ./target { Target }
 import ./trial { Step }
-import ./units { LotId, Name }
+import ./units { Amount, LotId, Name }
 import ./yard { Deposit, Yard }
 
 pub type State {
@@ -160,7 +160,8 @@ pub fn State.record_deposit(edit self, deposit: Deposit, signature: Signature) {
   claim if succeeds and ledger.balances(old self) { ledger.balances(self) }
 
   if @lots.get(deposit.lot) is some(saved) {
-    fail already_used("there is already a lot {deposit.lot}", saved.deposit == deposit)
+    is_repeat = saved.deposit == deposit and saved.replaces is none
+    fail already_used("there is already a lot {deposit.lot}", is_repeat)
   }
 
   @yard.deposit(deposit)
@@ -212,6 +213,29 @@ pub fn State.record_withdrawal(edit self, id: LotId, withdrawal: Withdrawal) {
   lot.withdraw(withdrawal)
   @yard.withdraw(lot.deposit)
   @lots.put(id, lot)
+}
+
+// Withdraws a lot, and records a new one of another weight in its place.
+pub fn State.record_replacement(
+  edit self,
+  old_id: LotId,
+  new_id: LotId,
+  tonnes: Amount,
+  withdrawal: Withdrawal,
+) {
+  var mistaken = @lot(old_id)
+  if @lots.get(new_id) is some(saved) {
+    is_repeat = saved.replaces == old_id
+      and saved.deposit.tonnes == tonnes
+      and mistaken.withdrawal?.reason == withdrawal.reason
+    fail already_used("there is already a lot {new_id}", is_repeat)
+  }
+
+  mistaken.withdraw(withdrawal)
+  deposit = Deposit { ..mistaken.deposit, lot: new_id, tonnes, grade: mistaken.grade() }
+  @yard.replace(mistaken.deposit, deposit)
+  @lots.put(old_id, mistaken)
+  @lots.insert(new_id, Lot { deposit, signature: withdrawal.signature, replaces: old_id })
 }
 
 pub fn State.shipment(self, name: Name) -> Shipment {

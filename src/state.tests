@@ -112,10 +112,11 @@ test "an assay can't be erased or rewritten, even if the grade stays the same" {
     "ASSAY 1 2 {site.rich} repeat",
   ]).state
   var lot = before.lot(LotId(1))
-  match each(0..4) {
+  match each(0..5) {
     0 => lot.assays.truncate(1)
     1 => lot.assays.reverse()
     2 => lot.assays[0].grade.fe = 63
+    3 => lot.replaces = LotId(9)
     else => lot.assays[1].signature.controller = "bo"
   }
 

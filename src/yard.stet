@@ -228,6 +228,19 @@ pub fn Yard.withdraw(edit self, deposit: Deposit) {
   }
 }
 
+// Takes back a deposit, and lays another on the same stations, with each layer where the old one
+// lay. If this fails, discard the Yard.
+pub fn Yard.replace(edit self, mistaken: Deposit, deposit: Deposit) {
+  before = copy self
+  @withdraw(mistaken)  // This makes room, even at a full station.
+  @deposit(deposit)
+  for station in deposit.first..deposit.last + 1 {
+    layers = before.stack(deposit.pile, station).layers
+    height = layers.find_where(cell => cell.lot == mistaken.lot) else panic("it was all there")
+    _ = @stacks.update((deposit.pile, station), stack => stack.sink_top_layer(height))
+  }
+}
+
 // ## Cuts
 
 pub spec fn Yard.layers_at(self, pile: Name, station: Int) -> [Cell] {
