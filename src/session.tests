@@ -273,3 +273,11 @@ test "the heaviest trial that the limits allow doesn't overflow" {
     == "OK cuts=1000 tonnes=10000000000.000 fe=100.0000 sio2=0.0000 al2o3=0.0000 p=0.0000 "
       + "breaches=tonnes-high,p-low"
 }
+
+test "an assay doesn't let a cut be dropped that another needs" {
+  var mine = site.with_layered_pile()
+  mine.accepts(["BEGIN cape", "CUT top north 1 200", "CUT face north 2 50", "CUT top north 3 10"])
+  mine.accepts(["ASSAY 1 1 fe=50 sio2=6 al2o3=3 p=0.1 lab"], "bo")
+  expect mine.send("DROP 1") == "ERR buried cut 2 can't take the same ore without cut 1"
+  expect mine.send("REFRESH").starts_with("OK dropped=0 cuts=3 ")
+}
