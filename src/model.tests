@@ -162,9 +162,17 @@ fn Model.after(self, plan: Plan) -> Piles {
   piles
 }
 
-fn Model.is_stale(self, plan: Plan) -> Bool {
-  _ = @after(plan) catch _ { return true }
-  false
+// The numbers of the cuts that still get the same lots' kilograms, when any cut that can't be made
+// is passed over, and so is cut `skipped`.
+fn Model.holding(self, plan: Plan, skipped: Int?) -> List<Int> {
+  var piles = copy @piles, found = List<Int>()
+  for at, (cut, grains) in plan.digs {
+    if skipped == at + 1 { continue }
+    now = dig(edit piles, cut) catch _ { continue }
+    if now.map(grain => grain.lot) == grains.map(grain => grain.lot) { found.push(at + 1) }
+  }
+
+  found
 }
 
 fn Model.would_take(self, plan: Plan, cut: Dig) -> List<Grain> {
@@ -288,11 +296,13 @@ fn Model.act(edit self, edit plan: Plan, action: Action, lot: Int) {
     }
     :drop(number) => {
       if number == 0 or number > plan.digs.size { fail Refused { code: "missing" } }
-      var shorter = copy plan
-      _ = shorter.digs.remove(number - 1)
-      shorter.marks.retain((_, mark) => mark < number)
-      if @is_stale(shorter) and not @is_stale(plan) { fail Refused { code: "buried" } }
-      plan = shorter
+      still = @holding(plan, number)
+      for cut in @holding(plan, none) {
+        if cut != number and not still.has(cut) { fail Refused { code: "buried cut {cut}" } }
+      }
+
+      _ = plan.digs.remove(number - 1)
+      plan.marks.retain((_, mark) => mark < number)
     }
     :refresh => {
       var fresh = Plan { ..plan, digs: [] }
@@ -557,4 +567,28 @@ test "dropping a cut from a crowded trial gives what the model says" (
   if each(false, true) { actions.push((:bo, :assay(lot, 1, assay_of(61, 1, 1, 1)))) }
   actions.extend([(:ann, :drop(number)), (:ann, each(:roll_back(:one), :follow_ranking(2)))])
   compare_all(actions + [(:ann, :commit(false)), (:ann, :commit(true))])
+}
+
+// After Ann's opening cut, these empty an end of the north pile, or need one to have been emptied.
+const linked_cuts: [Dig] = [
+  Dig { is_face: false, pile: :north, station: 1, kilograms: 4 },
+  Dig { is_face: false, pile: :north, station: 3, kilograms: 2 },
+  Dig { is_face: true, pile: :north, station: 2, kilograms: 5 },
+  Dig { is_face: false, pile: :north, station: 2, kilograms: 3 },
+]
+
+test "dropping a cut from a trial that has gone stale in any way gives what the model says" {
+  var actions = List<(Who, Action)>()
+  for _ in 0..3 { actions.push((:ann, :cut(each(linked_cuts)))) }
+  upset: Action = each(
+    :assay(3, 1, assay_of(61, 1, 1, 1)),
+    :withdraw(4),
+    :withdraw(7),
+    :replace(6, 5),
+    :deposit(:north, 3, 1, assay_of(61, 1, 1, 1)),
+    :commit(true),
+  )
+  actions.push((:bo, upset))
+  for number in [3, 2, 1] { actions.push((:ann, :drop(number))) }
+  compare_all(actions + [(:ann, :refresh)])
 }

@@ -49,6 +49,25 @@ pub spec fn is_left_by(now: Yard, was: Yard, steps: [Step]) -> Bool {
   }
 }
 
+// The cuts that get made, if each is tried in its turn and passed over when it can't be made.
+pub spec fn those_made(yard: Yard, steps: [Step]) -> [Step] {
+  last = steps.last() else return []
+  earlier = those_made(yard, steps[..steps.size - 1])
+  if can_follow(yard, earlier, last.cut) { earlier + [last] } else { earlier }
+}
+
+// Whether a cut is one of those, and takes the same tonnes of the same lots as when it was tried.
+pub spec fn holds(yard: Yard, steps: [Step], at: Int) -> Bool {
+  if not 0 <= at < steps.size { return false }
+  (earlier, step) = (those_made(yard, steps[..at]), steps[at])
+  cells = ore_for(yard, earlier, step.cut)
+  can_follow(yard, earlier, step.cut)
+    and cells.size == step.cells.size
+    and every i in 0..cells.size {
+      cells[i].lot == step.cells[i].lot and cells[i].tonnes == step.cells[i].tonnes
+    }
+}
+
 // No sequence has a face cut at a station that, when its turn comes, has ore on both sides.
 pub proof fn buried_face_is_never_cut(
   yard: Yard,

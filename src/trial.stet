@@ -4,7 +4,7 @@
 import ./ledger { claimed_by, lying, Origin }
 import ./ore { Blend, Cell }
 import ./refusal { Refusal }
-import ./sequence { can_be_dug, can_follow, is_left_by, ore_for }
+import ./sequence { can_be_dug, can_follow, holds, is_left_by, ore_for }
 import ./units { Name }
 import ./yard { Cut, Yard }
 
@@ -152,6 +152,15 @@ pub fn Trial.drop_cut(edit self, yard: Yard, number: Size) {
   claim succeeds
     == (1 <= number <= was.size
       and (not can_be_dug(yard, was) or can_be_dug(yard, was[..number - 1] + was[number..])))
+
+  // Stale or not, no other cut loses the ore that it could still take.
+  claim if succeeds {
+    every at in 0..was.size {
+      if at != number - 1 and holds(yard, was, at) {
+        holds(yard, @steps, if at < number { at } else { at - 1 })
+      }
+    }
+  }
 
   // A trial that could be dug is never left with ore that's out of reach.
   claim if can_be_dug(yard, was) { can_be_dug(yard, @steps) }
