@@ -1,12 +1,7 @@
 # Notes
 
 ## Open questions
-**What should `DROP` do when a later cut needs the dropped one?** That cut may have uncovered a later
-one's layer, opened its face, or set the proportions in which a face cut takes its layers. The ticket
-says that the later cut keeps its ore and the trial can still commit, but its method could no longer
-take that ore, which breaks rule 2. So that `DROP` is refused with `ERR buried`, which names the first
-such cut. That includes two face cuts at one station where only a kilogram of rounding would differ.
-The other choice is to drop it and leave the trial stale, for `REFRESH` to dig the later cuts again.
+None.
 
 ## Rules that must always hold
 1. Tonnes deposited always equal tonnes remaining plus tonnes reclaimed.
@@ -24,6 +19,7 @@ The other choice is to drop it and leave the trial stale, for `REFRESH` to dig t
 11. A `DROP` changes no pile, no record and nobody else's trial.
 12. `ERR exists` means that what I sent is already saved.
 13. A replacement is saved whole and once, and moves no other lot's ore.
+14. A `DROP` never costs another cut the ore that it could still take.
 
 ## Other rules
 - A top cut has no limit on the slope that it leaves.
@@ -47,7 +43,7 @@ The other choice is to drop it and leave the trial stale, for `REFRESH` to dig t
 - Two trials can both commit from one layer, if it has enough and each still gets just what it tried.
 - `UNDO`, `DROP`, `ROLLBACK`, `SAVEPOINT` and `TRIAL` work on a stale trial, and show its ore as it was
   tried.
-- Any cut of a stale trial can be dropped. If a later cut needed it, the trial stays stale.
+- When `DROP` makes the cuts again, one that would take different ore is still made, though it doesn't hold.
 - `DROP` of a whole number that isn't a cut is `ERR missing`, however large. One with a sign is `ERR bad`.
 - `ROLLBACK` keeps its savepoint. A savepoint goes when a cut before it does, and setting one again
   moves it.

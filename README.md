@@ -59,11 +59,12 @@ A *trial* belongs to one connection and reserves nothing. If a deposit, a commit
 changes the ore or the grades that its cuts would take, it's *stale*, and can't go on until you
 `REFRESH` it, go back or `DROP` the stale cuts.
 
-Dropping a cut never makes a trial stale. If a later cut couldn't take the same ore without it, as when
-it uncovered that cut's layer or opened its face, the `DROP` is refused with `ERR buried`. That names
-the later cut, so you can drop it first. A later face cut at the same station usually stops a `DROP`
-too, since even a kilogram of rounding counts. A trial that's already stale can lose any cut, but it
-stays stale if a later cut needed that one.
+Dropping a cut never makes a trial stale, and has one rule whether or not it's stale already. The cuts
+are made in order on today's yard, passing over any that can't be made. A cut *holds* if it takes the
+same tonnes of the same lots as when it was tried, whatever their grades. If another cut that holds
+would stop holding, as when the dropped one uncovered its layer or opened its face, the `DROP` is
+refused with `ERR buried`. That names the first such cut, so you can drop it first. A later face cut at
+the same station usually stops a `DROP` too, since even a kilogram of rounding counts.
 
 A lot can be *corrected*. An *assay* gives it a new grade, which its ore in the yard has at once. A
 *withdrawal* takes all its layers back, even buried ones, unless a committed shipment has some of it.

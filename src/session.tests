@@ -148,10 +148,10 @@ test "a cut can't be dropped until the later cut that needs it has gone" {
   mine.accepts(["DROP 3", "DROP 1", "COMMIT EXCEPT a small ship"])
 }
 
-test "a stale trial can lose a cut that another needs, but can't ship what that leaves buried" {
+test "a cut that has stopped holding doesn't keep the one that uncovered it, and can't be shipped" {
   var mine = site.with_layered_pile()
   mine.accepts(["BEGIN cape", "CUT top north 2 100", "CUT top north 2 50"])
-  mine.accepts(["ASSAY 2 1 fe=50 sio2=2 al2o3=1 p=0.06 lab"], "bo")
+  mine.accepts(["ASSAY 2 1 fe=50 sio2=2 al2o3=1 p=0.06 lab", "REPLACE 1 3 300 typo"], "bo")
   expect mine.send("DROP 1").starts_with("OK cuts=1 tonnes=50.000 fe=60.0000 ")
   expect mine.send(each("BLEND", "COMMIT EXCEPT urgent"))
     == "ERR stale cut 1 would now take different ore"

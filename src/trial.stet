@@ -5,7 +5,7 @@ import ./ledger { claimed_by, lying, Origin }
 import ./ore { Blend, Cell }
 import ./refusal { Refusal }
 import ./sequence { can_be_dug, can_follow, holds, is_left_by, ore_for }
-import ./units { Name }
+import ./units { Amount, LotId, Name }
 import ./yard { Cut, Yard }
 
 pub const max_cuts = 1_000
@@ -140,9 +140,8 @@ pub fn Trial.undo(edit self) {
   @keep_first(@steps.size - 1)
 }
 
-// Takes out one cut, counting from 1. The others keep their ore, so this is refused if it would
-// leave one of them with ore that it can't reach. A stale trial can't commit anyway, so it may lose
-// any cut.
+// Takes out one cut, counting from 1. The others keep their ore, so this is refused if one that
+// holds would stop holding, whether or not the trial is stale.
 pub fn Trial.drop_cut(edit self, yard: Yard, number: Size) {
   spec was = old @steps
 
@@ -150,8 +149,9 @@ pub fn Trial.drop_cut(edit self, yard: Yard, number: Size) {
   claim if succeeds { @steps == was[..number - 1] + was[number..] }
   claim if fails { identical(self, old self) }
   claim succeeds
-    == (1 <= number <= was.size
-      and (not can_be_dug(yard, was) or can_be_dug(yard, was[..number - 1] + was[number..])))
+    == (1 <= number <= was.size and every at in number..was.size {
+      if holds(yard, was, at) { holds(yard, was[..number - 1] + was[number..], at - 1) }
+    })
 
   // Stale or not, no other cut loses the ore that it could still take.
   claim if succeeds {
@@ -170,29 +170,38 @@ pub fn Trial.drop_cut(edit self, yard: Yard, number: Size) {
   }
 
   rest = @steps[..number - 1] + @steps[number..]
-  if find_stale(yard, @steps) is none and find_stale(yard, rest) is some(at) {
-    // It comes after the dropped cut, so its number is still one higher than it would be in `rest`.
-    fail Refusal(:buried, "cut {at + 2} can't take the same ore without cut {number}")
+  (holds_now, would_hold) = (which_hold(yard, @steps), which_hold(yard, rest))
+  for at in number..@steps.size {
+    if holds_now[at] and not would_hold[at - 1] {
+      fail Refusal(:buried, "cut {at + 1} can't take the same ore without cut {number}")
+    }
   }
 
   @keep_first(number - 1)
   @steps = rest
 }
 
-// The position of the first cut that can't be made, or that would take different ore.
-fn find_stale(yard: Yard, steps: [Step]) -> Size? {
-  claim (result is none) == can_be_dug(yard, steps)
+// Makes the cuts in order, passing over any that can't be made. A cut holds if it takes the same
+// tonnes of the same lots as when it was tried, whatever their grades.
+fn which_hold(yard: Yard, steps: [Step]) -> List<Bool> {
+  claim result.size == steps.size
 
-  var draft = copy yard
-  for at, step in steps {
-    invariant can_be_dug(yard, steps[..at]) and is_left_by(draft, yard, steps[..at])
-
+  var draft = copy yard, found = List<Bool>()
+  for step in steps {
     // allow(lost-edit): the cuts are only being tried
-    cells = draft.dig(step.cut) catch _ { return at }
-    if cells != step.cells { return at }
+    cells = draft.dig(step.cut) catch _ {
+      found.push(false)
+      continue
+    }
+
+    found.push(lots_and_tonnes(cells) == lots_and_tonnes(step.cells))
   }
 
-  none
+  found
+}
+
+fn lots_and_tonnes(cells: [Cell]) -> List<(LotId, Amount)> {
+  cells.map(cell => (cell.lot, cell.tonnes))
 }
 
 // Tries the cuts afresh on the yard as it now is. The first that can't be made is dropped, with all
