@@ -11,10 +11,10 @@ PORT = int(os.environ["PORT"])
 TOKEN = os.urandom(16).hex()
 
 
-def start():
+def start(**settings):
     server = subprocess.Popen(
         [os.environ["PROGRAM"], "--listen", f"127.0.0.1:{PORT}", "--data", "data"],
-        env={**os.environ, "CONTROLLERS": f"ann:{TOKEN}"},
+        env={**os.environ, "CONTROLLERS": f"ann:{TOKEN}", **settings},
         stdout=subprocess.PIPE,
     )
     assert server.stdout.readline().startswith(b"listening")
