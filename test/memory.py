@@ -4,13 +4,16 @@
 SHIPMENTS is how many shipments help to fill it. With none, deposits do it all, which is slower.
 """
 import os
+import random
+import shutil
+from concurrent.futures import ThreadPoolExecutor
 from itertools import count
 
 from harness import Client, start
 
 SHIPMENTS = int(os.environ.get("SHIPMENTS", "330"))
 GRADE = "fe=62 sio2=4 al2o3=2 p=0.1"
-CUTS = [f"top p{pile} {station}" for pile in range(3) for station in range(1, 101)]
+CUTS = [f"top p{pile} {station} 24999.000" for pile in range(3) for station in range(1, 101)]
 
 
 def is_done(client, request):
@@ -39,22 +42,21 @@ def ship(client, number):
 
 
 def fill(client):
-    lay(client, range(1000))
     for number in range(SHIPMENTS):
-        assert ship(client, number)
+        if not ship(client, number):
+            client.send("ABORT")
+            break
     lay(client, count(1000))
 
 
 def cuts_of(client):
-    return [" ".join(line.split()[1:4]) for line in client.send("TRIAL")]
+    return [" ".join(line.split()[1:5]).replace("tonnes=", "") for line in client.send("TRIAL")]
 
 
-def a_trial_outlasts_full_memory():
-    client = Client()
-    client.accepts("ORDER c tonnes=1/10000000/10000000 fe=61/62/63")
+def a_trial_outlasts_full_memory(client):
     fill(client)
     client.accepts("BEGIN c")
-    kept = [cut for cut in CUTS if is_done(client, f"CUT {cut} 24999")]
+    kept = [cut for cut in CUTS if is_done(client, f"CUT {cut}")]
     print(f"{len(kept)} cuts were accepted")
     is_done(client, "RANK 100 1")
     if is_done(client, "DROP 1"):
@@ -72,8 +74,69 @@ def a_trial_outlasts_full_memory():
     assert client.send("LOT 0").startswith("OK ") and other.send("LOT 0").startswith("OK ")
 
 
-server = start(STET_MEMORY="128M")
-try:
-    a_trial_outlasts_full_memory()
-finally:
-    server.kill()
+class Controller:
+    """Sends requests of every kind, and keeps its own list of the cuts that its trial should have."""
+
+    def __init__(self, number):
+        self.client, self.name, self.pile = Client(), f"c{number}", f"p{number}"
+        self.random, self.cuts = random.Random(number), []
+        self.client.accepts(f"ORDER {self.name} tonnes=1/10000000/10000000 fe=61/62/63")
+        self.client.accepts(f"BEGIN {self.name}")
+        for _ in range(400):
+            self.send(self.cut())
+        assert len(self.cuts) == 400
+
+    def cut(self):
+        return f"CUT face {self.pile} {self.random.choice([1, 100])} {self.random.randint(1, 9)}.000"
+
+    def draw(self):
+        number = self.random.randint(10**6, 10**9)
+        return self.random.choice([self.cut()] * 8 + [
+            "UNDO", f"DROP {1 + number % 400}", f"DROP {len(self.cuts)}", f"SAVEPOINT s{number}",
+            "BLEND", "REFRESH", "RANK 100 100", f"STATIONS {self.pile}", f"LAYERS {self.pile} 1",
+            "PILES", "SHIPMENTS", "SHIPMENT s0", "CUTS s0", "SOURCES s0 1", "TRACE 750", "HISTORY 750",
+            f"ASSAY {750 + number % 250} 1 {GRADE} {'x' * 900}", f"DEPOSIT {number} p4 1 1 1 {GRADE}",
+            f"REPLACE {1000 + number % 250} {number} 5 typo", f"WITHDRAW {1000 + number % 250} typo",
+        ])
+
+    def send(self, request):
+        reply = self.client.send(request)
+        assert isinstance(reply, list) or reply.startswith(("OK", "ERR ")), (request, reply)
+        if isinstance(reply, str) and reply.startswith("OK"):
+            command, _, rest = request.partition(" ")
+            if command == "CUT":
+                self.cuts.append(rest)
+            elif command in ("UNDO", "DROP"):
+                del self.cuts[int(rest or 0) - 1]
+        return reply
+
+    def work(self):
+        for _ in range(150):
+            request = self.draw()
+            self.send(request)
+            assert cuts_of(self.client) == self.cuts, request
+
+        if self.send("COMMIT").startswith("ERR down "):
+            assert cuts_of(self.client) == self.cuts and self.client.send(f"CUTS {self.name}") == []
+            self.client.accepts("ABORT")
+
+
+def large_trials_outlast_any_request(client):
+    """These trials are made first, so the memory runs short around them."""
+    controllers = [Controller(number) for number in range(3)]
+    fill(client)
+    with ThreadPoolExecutor(len(controllers)) as pool:
+        list(pool.map(Controller.work, controllers))
+
+
+for scene in [large_trials_outlast_any_request, a_trial_outlasts_full_memory]:
+    server = start(STET_MEMORY="128M")
+    try:
+        owner = Client()
+        owner.accepts("ORDER c tonnes=1/10000000/10000000 fe=61/62/63")
+        lay(owner, range(1000))
+        scene(owner)
+    finally:
+        server.kill()
+        server.wait()
+    shutil.rmtree("data")
