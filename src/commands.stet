@@ -19,7 +19,7 @@ pub type Command =
   | withdraw(lot: LotId, reason: NewReason)
   | replace(old_lot: LotId, new_lot: LotId, tonnes: Amount, reason: NewReason)
   | order(shipment: Name, target: Target)
-  | commit(trial: Trial, exception: NewReason?)
+  | commit(trial: Frozen<Trial>, exception: NewReason?)
 
 // Whether the records have all that a command says, and it's one that answers a repeat with
 // `exists`.

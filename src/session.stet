@@ -9,7 +9,10 @@ import ./state { State }
 import ./target { describe_blend, Target }
 import ./trial { Trial }
 
-pub type Session { trial: Trial? = none }
+// Each request works on a copy of its session, and only one that edits the trial copies that too.
+// A Frozen trial also doesn't count as its connection's own memory, which would get the connection
+// stopped when memory is short.
+pub type Session { trial: Frozen<Trial>? = none }
 
 pub fn Session.new() -> Session { Session {} }
 
@@ -53,7 +56,7 @@ pub fn Session.respond<E>(
       }
 
       state.shipment(shipment).check_open()
-      @trial = Trial(shipment)
+      @trial = Frozen.of(Trial(shipment))
       "OK"
     }
     :commit(exception) => {
@@ -76,19 +79,19 @@ pub fn Session.respond<E>(
 
 fn no_trial() -> Refusal { Refusal(:trial, "BEGIN a trial first") }
 
-fn continue_trial(edit current: Trial, request: TrialRequest, state: State) -> Text {
+fn continue_trial(edit current: Frozen<Trial>, request: TrialRequest, state: State) -> Text {
   shipment = state.shipment(current.shipment)
   shipment.check_open()
   order = shipment.target
   match request {
-    :cut(cut) => current.try_cut(state.yard, cut)
+    :cut(cut) => current.edit_value(tried => tried.try_cut(state.yard, cut))
     :blend => _ = current.preview(state.yard)  // This fails if the blend is out of date.
-    :savepoint(name) => current.set_savepoint(name)
-    :roll_back(name) => current.roll_back(name)
-    :undo => current.undo()
-    :drop(number) => current.drop_cut(state.yard, number)
+    :savepoint(name) => current.edit_value(tried => tried.set_savepoint(name))
+    :roll_back(name) => current.edit_value(tried => tried.roll_back(name))
+    :undo => current.edit_value(tried => tried.undo())
+    :drop(number) => current.edit_value(tried => tried.drop_cut(state.yard, number))
     :refresh => {
-      dropped = current.refresh(state.yard)
+      dropped = current.edit_value(tried => tried.refresh(state.yard))
       return "OK dropped={dropped} {describe_progress(current, order)}"
     }
     :rank(bite, count) => {

@@ -46,10 +46,11 @@ pub fn handle_connection(edit connection: listener.Connection, controllers: conf
       continue
     }
 
-    reply = respond(edit session, line, controller) catch e {
+    reply = respond_in_isolation(edit session, line, controller) catch e {
       match e {
         Refusal(refused) => refused.reply()
         error.Error(failure) => report_unsaved(failure)
+        tasks.StopReport(stop) => describe_unsaved(may_be_saved: stop.had_side_effect)
       }
     }
 
@@ -87,6 +88,19 @@ pub fn send_goodbye(socket: net.Conn, reason: listener.EndReason) {
   }
 }
 
+// A request that runs out of memory is stopped, so each has its own task and a draft of the
+// session. The connection then lives on to reply, with its trial as it was.
+fn respond_in_isolation(edit session: Session, line: [u8], controller: Str) -> Text {
+  (next, reply) = tasks.isolated(() => {
+    var draft = copy session
+    text = respond(edit draft, line, controller)
+    (draft, text)
+  })
+
+  session = next
+  reply
+}
+
 fn respond(edit session: Session, line: [u8], controller: Str) -> Text {
   // Only a line that asks for a write makes one, so nothing that's only tried changes a pile.
   claim before save(command, name) {
@@ -106,9 +120,9 @@ fn save(command: Command, controller: Str) -> Text {
 
 fn report_unsaved(failure: error.Error) -> Text {
   Log.line("can't save a change: {failure}")
-  if failure.had_no_effect() {
-    "ERR down nothing was saved"
-  } else {
-    "ERR unsure it may have been saved"
-  }
+  describe_unsaved(may_be_saved: not failure.had_no_effect())
+}
+
+fn describe_unsaved(may_be_saved: Bool) -> Text {
+  if may_be_saved { "ERR unsure it may have been saved" } else { "ERR down nothing was saved" }
 }
