@@ -1,4 +1,5 @@
 // These tests run the real main on a simulated network, disk and clock.
+import runtime
 import tasks
 import server/scenarios { checkpoint, power_loss, send_sigterm, set_disk_fault, start, write_bytes }
 import ./client { send, sign_in }
@@ -189,6 +190,21 @@ test "a commit that can't be saved keeps its trial, so it can be sent again" {
     set_disk_fault(:ok)
     expect send("ann", "COMMIT").starts_with("OK ")
     expect send("bo", "PILES") == emptied
+  })
+}
+
+test "when memory is short, a trial can be read and cut back, but can't grow" {
+  with_server(() => {
+    begin_rival_trials("cape", "dock")
+    cuts = send("ann", "TRIAL")
+    runtime.simulate_memory_shortage(true)
+    expect send("ann", "UNDO").starts_with("OK cuts=1 ")
+    expect send("ann", each("CUT face north 2 100", "SAVEPOINT here", "REFRESH"))
+      == "ERR down nothing was saved"
+    expect send("ann", "BLEND").starts_with("OK cuts=1 ")
+    runtime.simulate_memory_shortage(false)
+    expect send("ann", "CUT face north 2 100").starts_with("OK cuts=2 ")
+    expect send("ann", "TRIAL") == cuts
   })
 }
 

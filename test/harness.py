@@ -27,8 +27,11 @@ class Client:
         self.accepts(f"LOGIN {TOKEN}")
 
     def send(self, request):
-        """Returns the lines of a listing, or else the one line of the reply."""
         print(request, file=self.stream, flush=True)
+        return self.receive()
+
+    def receive(self):
+        """Returns the lines of a listing, or else the one line of the reply."""
         reply = self.stream.readline().strip()
         if reply.startswith("LIST "):
             return [self.stream.readline().strip() for _ in range(int(reply[5:]))]

@@ -1,7 +1,8 @@
 #!/usr/bin/env python3
 """Fills a small server's memory, and checks that every request is still answered.
 
-SHIPMENTS is how many shipments help to fill it. With none, deposits do it all, which is slower.
+MEGABYTES is its memory limit. SHIPMENTS is the most shipments that help to fill it. With none,
+deposits do it all, which is slower.
 """
 import os
 import random
@@ -11,6 +12,7 @@ from itertools import count
 
 from harness import Client, start
 
+MEGABYTES = int(os.environ.get("MEGABYTES", "128"))
 SHIPMENTS = int(os.environ.get("SHIPMENTS", "330"))
 GRADE = "fe=62 sio2=4 al2o3=2 p=0.1"
 CUTS = [f"top p{pile} {station} 24999.000" for pile in range(3) for station in range(1, 101)]
@@ -36,8 +38,8 @@ def lay(client, lots):
 
 def ship(client, number):
     """Each shipment's record takes about 250 KB."""
-    requests = [f"ORDER s{number} tonnes=0.001/20/20 fe=61/62/63", f"BEGIN s{number}"]
-    requests += ["CUT face p3 1 1"] * 20 + ["COMMIT"]
+    requests = [f"ORDER s{number} tonnes=5/5/5 fe=61/62/63", f"BEGIN s{number}"]
+    requests += ["CUT face p3 1 0.25"] * 20 + ["COMMIT"]
     return all(is_done(client, request) for request in requests)
 
 
@@ -129,8 +131,27 @@ def large_trials_outlast_any_request(client):
         list(pool.map(Controller.work, controllers))
 
 
-for scene in [large_trials_outlast_any_request, a_trial_outlasts_full_memory]:
-    server = start(STET_MEMORY="128M")
+def trials_leave_room_for_replies(client):
+    """Every connection that the server allows grows its trial, and then asks for long replies."""
+    for number in range(1, 101):
+        client.accepts(f"ASSAY 0 {number} {GRADE} {'x' * 980}")
+    fill(client)
+    clients = [client] + [Client() for _ in range(MEGABYTES // 32 - 1)]
+    for each in clients:
+        each.accepts("BEGIN c")
+        for _ in range(1000):
+            if not is_done(each, "CUT face p0 1 1"):
+                break
+
+    for each in clients:
+        print("HISTORY 0\nLAYERS p0 1\nTRIAL\n" * 50, end="", file=each.stream, flush=True)
+    for each in clients:
+        for _ in range(150):
+            assert isinstance(each.receive(), list)
+
+
+for scene in [large_trials_outlast_any_request, a_trial_outlasts_full_memory, trials_leave_room_for_replies]:
+    server = start(STET_MEMORY=f"{MEGABYTES}M")
     try:
         owner = Client()
         owner.accepts("ORDER c tonnes=1/10000000/10000000 fe=61/62/63")
