@@ -32,6 +32,7 @@ None.
   enough. An assay that was saved with no such character is `ERR bad` if it's sent again.
 - Any controller who has signed in may record an exception. There's no second approver.
 - The wrong tonnage is outside the limits, so it needs an exception as a wrong grade does.
+- A request that a bug or the limit on processor time stops is answered as if memory had run short.
 - A trial is lost when its connection ends, as it does after an hour of silence, at a restart, or if a
   line takes over 30 seconds to arrive.
 - A blend exactly on a limit is inside it. Limits are tested on the exact blend, though grades are

@@ -117,8 +117,19 @@ A reason needs a letter or digit that shows, in any script.
 Tonnes and percentages have up to three decimals. There can be 100 piles of 100 stations, 250 layers
 at a station, 100 assays of a lot, and 1,000 cuts and 1,000 savepoints in a trial. A lot, a cut or an
 order can be ten million tonnes, and a line 1,024 bytes. Every record is saved on disk and also kept in
-memory. Data from before corrections were added opens as it is, but that older server won't start on
-data that has a correction.
+memory. Older data opens as it is, whatever its reasons, but an older server won't start on data that
+has a correction which it doesn't know.
+
+### When memory is short
+The limit is `STET_MEMORY`, as in `STET_MEMORY=2G`, or else the machine's memory. The server takes one
+connection for each 32 MB of it. When records and trials fill 75%, a write that adds data is `ERR down`,
+and from 78% so are `CUT`, `SAVEPOINT` and `REFRESH`. Any request that hasn't room for its work is
+`ERR down` too, or `ERR unsure` if it's a write that may have been saved. Its trial stays as it was. Even
+`UNDO` needs room to copy the trial, but `ABORT` doesn't, and frees it.
+
+The shortage that can't be answered is a server that's started with too low a limit for the records that
+it already has. If they fill more than about 84% of it, a connection may end with no reply, and from
+about 93% none is served. The log gives both sizes at startup. Keep the records under half of the limit.
 
 ## What's proved
 The rules below share these gaps:

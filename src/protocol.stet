@@ -34,6 +34,14 @@ pub type TrialRequest =
   | rank(bite: Amount, count: Size)
   | refresh
 
+// Whether it can leave its trial holding more memory.
+pub fn TrialRequest.can_add(self) -> Bool {
+  match self {
+    :cut(_) | :savepoint(_) | :refresh => true
+    :blend | :list_cuts | :roll_back(_) | :undo | :drop(_) | :rank(_, _) => false
+  }
+}
+
 pub fn parse(line: [u8]) -> Request {
   text = line.utf8() else fail Refusal(:unknown, "that isn't UTF-8 text")
   words = text.words().list()
