@@ -23,7 +23,7 @@ def start(**settings):
 
 class Client:
     def __init__(self):
-        self.stream = socket.create_connection(("127.0.0.1", PORT), timeout=120).makefile("rw")
+        self.stream = socket.create_connection(("127.0.0.1", PORT), timeout=120).makefile("rw", encoding="utf-8")
         self.accepts(f"LOGIN {TOKEN}")
 
     def send(self, request):

@@ -53,6 +53,10 @@ def the_largest_trial_commits():
             grade = f"fe={100 - layer / 1000:.3f} sio2=0 al2o3=0 p=0"
             client.accepts(f"DEPOSIT {lot} p{pile} 1 {STATIONS} 10000000 {grade}")
 
+    # The lowest lot but one lies at a hundred full stations.
+    assert promptly(client, "REPLACE 2 99999 10000000 typo") == "OK"
+    assert client.send(f"LAYERS p0 {STATIONS}")[-2].startswith("lot=99999 tonnes=100000.000 ")
+
     client.accepts("ORDER big tonnes=1/10000000/10000000 fe=0/0/0.001 sio2=0/1/2 al2o3=0/1/2 p=0/1/2")
     client.accepts("BEGIN big")
     assert len(client.timed("RANK 10000000 100")) == 100
