@@ -33,10 +33,8 @@ spec fn is_repeat(state: State, command: Command) -> Bool {
       and lot.assays.get(number - 1) is some(saved)
       and saved.grade == grade
       and saved.reason == reason
-    :replace(old_id, new_id, tonnes, reason) => state.lots.row(new_id) is some(lot)
-      and lot.replaces == old_id
-      and lot.deposit.tonnes == tonnes
-      and state.lots.row(old_id)?.withdrawal?.reason == reason
+    :replace(old_id, new_id, tonnes, reason) =>
+      ledger.has_replacement(state, old_id, new_id, tonnes, reason)
     :order(name, target) => state.shipments.row(name)?.target == target
     :withdraw(_, _) | :commit(_, _) => false
   }
@@ -63,6 +61,14 @@ pub fn run(edit state: State, command: Command, signature: Signature) -> Text {
 
   claim if succeeds and command is :withdraw(id, reason) {
     state.lots.row(id)?.withdrawal == Withdrawal { reason, signature }
+  }
+
+  claim if succeeds and command is :replace(old_id, new_id, tonnes, reason) {
+    state.lots.row(old_id)?.withdrawal == Withdrawal { reason, signature }
+      and state.lots.row(new_id) is some(lot)
+      and lot.replaces == old_id
+      and lot.deposit.tonnes == tonnes
+      and lot.signature == signature
   }
 
   // A blend is held to the limits that were ordered, and only the controller can excuse it.

@@ -7,8 +7,8 @@ import ./sequence { can_be_dug, is_left_by }
 import ./stack { held }
 import ./state { State }
 import ./trial { Step }
-import ./units { LotId, Name }
-import ./yard { Yard }
+import ./units { Amount, LotId, Name }
+import ./yard { Deposit, Yard }
 
 // ## Each lot's ore
 
@@ -115,6 +115,21 @@ pub proof fn assay_keeps_balance(
   grade_is_part(before, origin)
 }
 
+pub proof fn each_lot_has_one_grade(state: State) {
+  require balances(state)
+  claim state.yard.has_one_grade_per_lot()
+
+  prove every pile: Name, station: Int {
+    every cell in state.yard.layers_at(pile, station) {
+      standing_grade(state, cell.lot) == cell.grade
+    }
+  } by {
+    spec origin = Origin { pile, station, lot: cell.lot, grade: cell.grade }
+    prove lying(state.yard, origin) > 0
+    prove balances_at(state, origin)
+  }
+}
+
 // A withdrawn lot has no ore in the yard, and none in any shipment.
 pub proof fn withdrawn_lot_is_nowhere(state: State, origin: Origin) {
   require balances(state), state.lots.row(origin.lot)?.withdrawal is not none
@@ -137,6 +152,21 @@ pub proof fn shortfall_is_claimed(state: State, id: LotId) {
           }
     }
   }
+}
+
+// Whether it's on record that one lot was replaced by another of this weight, for this reason.
+pub spec fn has_replacement(
+  state: State,
+  old_id: LotId,
+  new_id: LotId,
+  tonnes: Amount,
+  reason: Str,
+) -> Bool {
+  state.lots.row(new_id) is some(lot)
+    and lot.replaces == old_id
+    and lot.deposit.tonnes == tonnes
+    and state.lots.row(old_id)?.withdrawal is some(withdrawal)
+    and withdrawal.reason == reason
 }
 
 // ## A shipment and its cuts
@@ -231,11 +261,27 @@ pub proof fn dug_ore_is_current(state: State, step: Step) {
   }
 }
 
-// A new lot's ore is laid on top, as its record says.
+// Whether a lot that stood is now withdrawn, and a deposit with its pile, its stations and its
+// grade lies just where it did.
+pub spec fn is_replaced(before: State, after: State, id: LotId, deposit: Deposit) -> Bool {
+  before.lots.row(id) is some(was)
+    and was.withdrawal is none
+    and after.lots.row(id)?.withdrawal is not none
+    and deposit.pile == was.deposit.pile
+    and deposit.first == was.deposit.first
+    and deposit.last == was.deposit.last
+    and standing_grade(before, id) == deposit.grade
+    and after.yard.has_replaced(before.yard, was.deposit.lot, deposit)
+}
+
+// A new lot's ore is laid as its record says: on top, or else in place of the lot that it replaces.
 pub spec fn lots_are_laid(before: State, after: State) -> Bool {
   every id: LotId {
     if before.lots.row(id) is none and after.lots.row(id) is some(lot) {
-      lot.deposit.lot == id and after.yard.has_gained(before.yard, lot.deposit)
+      lot.deposit.lot == id and match lot.replaces {
+        none => after.yard.has_gained(before.yard, lot.deposit)
+        some(mistaken) => is_replaced(before, after, mistaken, lot.deposit)
+      }
     }
   }
 }
@@ -245,14 +291,16 @@ spec fn is_corrected(before: State, after: State, id: LotId) -> Bool {
 }
 
 // A withdrawal takes just its own lot's layers from the yard, and an assay changes just their
-// grade.
+// grade. `lots_are_laid` covers the withdrawal of a lot that a new one replaces.
 pub spec fn corrections_are_made(before: State, after: State) -> Bool {
   every id: LotId {
     if is_corrected(before, after, id) and after.lots.row(id) is some(lot) {
       if lot.withdrawal is none {
         after.yard.has_regraded(before.yard, lot.deposit, lot.grade())
       } else {
-        after.yard.has_lost(before.yard, lot.deposit)
+        after.yard.has_lost(before.yard, lot.deposit) or any other: LotId {
+          is_new_lot(before, after, other) and after.lots.row(other)?.replaces == id
+        }
       }
     }
   }

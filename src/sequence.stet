@@ -1,6 +1,6 @@
 // What it means to make a sequence of cuts on a yard. Only claims use this.
 import ./ore { Cell }
-import ./stack { kilograms_in, left_of, taken_from }
+import ./stack { kilograms_in, left_of, Method, taken_from }
 import ./trial { Step }
 import ./units { max_stations, Name, Station }
 import ./yard { Cut, Yard }
@@ -66,6 +66,82 @@ pub spec fn holds(yard: Yard, steps: [Step], at: Int) -> Bool {
     and every i in 0..cells.size {
       cells[i].lot == step.cells[i].lot and cells[i].tonnes == step.cells[i].tonnes
     }
+}
+
+pub spec fn all_hold(yard: Yard, steps: [Step]) -> Bool {
+  every at in 0..steps.size { holds(yard, steps, at) }
+}
+
+// Whether each of these cells has the lot and the grade of one of the layers.
+spec fn comes_from(cells: [Cell], layers: [Cell]) -> Bool {
+  every cell in cells {
+    any layer in layers { layer.lot == cell.lot and layer.grade == cell.grade }
+  }
+}
+
+// Whether these cuts were tried at the grades that their stations have now.
+pub spec fn have_current_grades(yard: Yard, steps: [Step]) -> Bool {
+  every step in steps {
+    comes_from(step.cells, yard.layers_at(step.cut.pile, step.cut.station))
+  }
+}
+
+proof fn parts_keep_their_grades(layers: [Cell], method: Method, wanted: Int) {
+  claim comes_from(taken_from(layers, method, wanted), layers) by {
+    unfold taken_from(layers, method, wanted)
+  }
+
+  claim comes_from(left_of(layers, method, wanted), layers) by {
+    unfold left_of(layers, method, wanted)
+  }
+}
+
+proof fn cuts_leave_grades(yard: Yard, steps: [Step], pile: Name, station: Int) {
+  claim comes_from(layers_after(yard, steps, pile, station), yard.layers_at(pile, station))
+
+  if steps.last() is some(last) {
+    spec earlier = steps[..steps.size - 1]
+    cuts_leave_grades(yard, earlier, pile, station)
+    spec was = layers_after(yard, earlier, pile, station)
+    parts_keep_their_grades(was, last.cut.method, last.cut.tonnes.units)
+  }
+}
+
+proof fn cut_takes_current_grades(yard: Yard, earlier: [Step], cut: Cut) {
+  claim comes_from(ore_for(yard, earlier, cut), yard.layers_at(cut.pile, cut.station))
+
+  cuts_leave_grades(yard, earlier, cut.pile, cut.station)
+  spec was = layers_after(yard, earlier, cut.pile, cut.station)
+  parts_keep_their_grades(was, cut.method, cut.tonnes.units)
+}
+
+proof fn none_is_passed_over(yard: Yard, steps: [Step], count: Int) {
+  require can_be_dug(yard, steps) or all_hold(yard, steps), 0 <= count <= steps.size
+  claim those_made(yard, steps[..count]) == steps[..count]
+  decreases count
+
+  if count > 0 { none_is_passed_over(yard, steps, count - 1) }
+}
+
+// A trial isn't stale exactly when all its cuts hold, and their grades haven't changed.
+pub proof fn holding_leaves_out_only_grades(yard: Yard, steps: [Step]) {
+  claim if can_be_dug(yard, steps) { all_hold(yard, steps) and have_current_grades(yard, steps) }
+  claim if yard.has_one_grade_per_lot()
+      and all_hold(yard, steps)
+      and have_current_grades(yard, steps) {
+    can_be_dug(yard, steps)
+  }
+
+  if can_be_dug(yard, steps) or all_hold(yard, steps) {
+    prove every at in 0..steps.size {
+      cut = steps[at].cut
+      those_made(yard, steps[..at]) == steps[..at]
+        and comes_from(ore_for(yard, steps[..at], cut), yard.layers_at(cut.pile, cut.station))
+    } by {
+      none_is_passed_over(yard, steps, at)
+      cut_takes_current_grades(yard, steps[..at], steps[at].cut)
+    }
+  }
 }
 
 // No sequence has a face cut at a station that, when its turn comes, has ore on both sides.

@@ -49,6 +49,11 @@ pub fn Stack.add_layer(edit self, cell: Cell) {
 pub fn Stack.sink_top_layer(edit self, height: Size) {
   require height < @layers.size
 
+  spec was = old @layers
+  claim @layers == was[..height] + [was[was.size - 1]] + was[height..was.size - 1]
+  claim every lot: LotId, grade: Grade? { held(@layers, lot, grade) == held(was, lot, grade) }
+  claim @deposited == old @deposited and @reclaimed == old @reclaimed
+
   top = @layers.pop() else never
   @layers.insert(height, top)
 }

@@ -223,6 +223,15 @@ pub fn State.record_replacement(
   tonnes: Amount,
   withdrawal: Withdrawal,
 ) {
+  claim if succeeds and ledger.balances(old self) { ledger.balances(self) }
+  claim if succeeds {
+    @lots.row(new_id) is some(lot) and ledger.is_replaced(old self, self, old_id, lot.deposit)
+  }
+
+  claim (fails Refusal { code: :exists, .. })
+    == ledger.has_replacement(old self, old_id, new_id, tonnes, withdrawal.reason)
+
+  proof ledger.shortfall_is_claimed(self, old_id)
   var mistaken = @lot(old_id)
   if @lots.get(new_id) is some(saved) {
     is_repeat = saved.replaces == old_id

@@ -162,14 +162,24 @@ pub fn Trial.drop_cut(edit self, yard: Yard, number: Size) {
     }
   }
 
-  // A trial that could be dug is never left with ore that's out of reach.
-  claim if can_be_dug(yard, was) { can_be_dug(yard, @steps) }
+  // A trial that could be dug is never left with ore that's out of reach, and can lose any cut that
+  // the others can do without.
+  claim if yard.has_one_grade_per_lot() and can_be_dug(yard, was) { can_be_dug(yard, @steps) }
+  claim if 1 <= number <= was.size and can_be_dug(yard, was[..number - 1] + was[number..]) {
+    succeeds
+  }
 
   if not 1 <= number <= @steps.size {
     fail Refusal(:missing, "the trial has {@steps.size.with_noun("cut", "cuts")}")
   }
 
   rest = @steps[..number - 1] + @steps[number..]
+  proof sequence.holding_leaves_out_only_grades(yard, was)
+  proof sequence.holding_leaves_out_only_grades(yard, rest)
+  prove every at in 0..number - 1 { holds(yard, rest, at) == holds(yard, was, at) } by {
+    prove rest[..at] == was[..at]
+  }
+
   (holds_now, would_hold) = (which_hold(yard, @steps), which_hold(yard, rest))
   for at in number..@steps.size {
     if holds_now[at] and not would_hold[at - 1] {
@@ -185,9 +195,13 @@ pub fn Trial.drop_cut(edit self, yard: Yard, number: Size) {
 // tonnes of the same lots as when it was tried, whatever their grades.
 fn which_hold(yard: Yard, steps: [Step]) -> List<Bool> {
   claim result.size == steps.size
+  claim every at in 0..steps.size { result[at] == holds(yard, steps, at) }
 
   var draft = copy yard, found = List<Bool>()
-  for step in steps {
+  for at, step in steps {
+    invariant is_left_by(draft, yard, sequence.those_made(yard, steps[..at]))
+    invariant found.size == at and every done in 0..at { found[done] == holds(yard, steps, done) }
+
     // allow(lost-edit): the cuts are only being tried
     cells = draft.dig(step.cut) catch _ {
       found.push(false)

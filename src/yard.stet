@@ -44,6 +44,16 @@ spec fn Deposit.is_laid_on(self, was: [Cell], now: [Cell], pile: Name, station: 
     and top.tonnes.units == share
 }
 
+// Whether `now` is `was` with a deposit's share just where a lot lay, and none of that lot left.
+spec fn Deposit.is_laid_instead(self, lot: LotId, was: [Cell], now: [Cell], station: Int) -> Bool {
+  was.find_where(cell => cell.lot == lot) is some(height)
+    and now.get(height) is some(layer)
+    and now == was[..height] + [layer] + without(was[height..], lot)
+    and layer.lot == @lot
+    and layer.grade == @grade
+    and layer.tonnes.units == @share_at(@pile, station)
+}
+
 pub data Cut { method: Method, pile: Name, station: Station, tonnes: Amount }
 
 pub type Yard {
@@ -162,10 +172,33 @@ pub spec fn Yard.has_lost(self, was: Yard, deposit: Deposit) -> Bool {
   }
 }
 
+// Whether this is `was` with a deposit in a lot's place, and no other change to its piles or its
+// ore.
+pub spec fn Yard.has_replaced(self, was: Yard, lot: LotId, deposit: Deposit) -> Bool {
+  identical(@piles, was.piles) and every pile: Name, station: Int {
+    (before, now) = (was.layers_at(pile, station), @layers_at(pile, station))
+    if deposit.covers(pile, station) {
+      deposit.is_laid_instead(lot, before, now, station)
+    } else {
+      now == before
+    }
+  }
+}
+
 // The kilograms by which a station is short of its share of a deposit.
 pub spec fn Yard.shortfall(self, deposit: Deposit, station: Int) -> Int {
   deposit.share_at(deposit.pile, station)
     - held(@layers_at(deposit.pile, station), deposit.lot, none)
+}
+
+// Whether no station has more than its share of a deposit.
+pub spec fn Yard.has_no_excess(self, deposit: Deposit) -> Bool {
+  deposit.first <= deposit.last
+    and every station in deposit.first..deposit.last + 1 { @shortfall(deposit, station) >= 0 }
+}
+
+pub spec fn Yard.has_all_of(self, deposit: Deposit) -> Bool {
+  every station in deposit.first..deposit.last + 1 { @shortfall(deposit, station) == 0 }
 }
 
 // Gives a new grade to what's left of a deposit.
@@ -188,16 +221,13 @@ pub fn Yard.regrade(edit self, deposit: Deposit, grade: Grade) {
 pub fn Yard.withdraw(edit self, deposit: Deposit) {
   spec first = deposit.first
   spec last = deposit.last
-  spec has_no_excess = first <= last
-    and every station in first..last + 1 { (old self).shortfall(deposit, station) >= 0 }
+  spec has_no_excess = (old self).has_no_excess(deposit)
 
   claim if succeeds {
     @has_moved(old self, -deposit.tonnes.units, 0) and @has_lost(old self, deposit)
   }
 
-  claim if has_no_excess {
-    succeeds == every station in first..last + 1 { (old self).shortfall(deposit, station) == 0 }
-  }
+  claim if has_no_excess { succeeds == (old self).has_all_of(deposit) }
 
   spec even = deposit.tonnes.units / max(last - first + 1, 1)
   spec spare = deposit.tonnes.units % max(last - first + 1, 1)
@@ -231,10 +261,49 @@ pub fn Yard.withdraw(edit self, deposit: Deposit) {
 // Takes back a deposit, and lays another on the same stations, with each layer where the old one
 // lay. If this fails, discard the Yard.
 pub fn Yard.replace(edit self, mistaken: Deposit, deposit: Deposit) {
+  require deposit.pile == mistaken.pile
+  require deposit.first == mistaken.first, deposit.last == mistaken.last
+
+  claim if succeeds {
+    @has_moved(old self, deposit.tonnes.units - mistaken.tonnes.units, 0)
+  }
+
+  claim if succeeds { @has_replaced(old self, mistaken.lot, deposit) }
+
+  // All of the old lot was there to be taken back.
+  claim if succeeds and (old self).has_no_excess(mistaken) { (old self).has_all_of(mistaken) }
+
+  // Each station's ore weighs what it would after a withdrawal and a deposit.
+  claim if succeeds {
+    every pile: Name, station: Int, lot: LotId, grade: Grade? {
+      was = (old self).layers_at(pile, station)
+      is_gone = lot == mistaken.lot and mistaken.covers(pile, station)
+      is_new = lot == deposit.lot and (grade is none or grade == deposit.grade)
+      held(@layers_at(pile, station), lot, grade)
+        == (if is_gone { 0 } else { held(was, lot, grade) })
+          + if is_new { deposit.share_at(pile, station) } else { 0 }
+    }
+  }
+
   before = copy self
   @withdraw(mistaken)  // This makes room, even at a full station.
   @deposit(deposit)
+  spec on_top = self
   for station in deposit.first..deposit.last + 1 {
+    invariant @has_moved(old self, deposit.tonnes.units - mistaken.tonnes.units, 0)
+    invariant every pile: Name, other: Int {
+      (was, now) = (before.layers_at(pile, other), @layers_at(pile, other))
+      if deposit.covers(pile, other) and other < station {
+        deposit.is_laid_instead(mistaken.lot, was, now, other)
+      } else {
+        now == on_top.layers_at(pile, other)
+      }
+    }
+
+    invariant every pile: Name, other: Int, lot: LotId, grade: Grade? {
+      held(@layers_at(pile, other), lot, grade) == held(on_top.layers_at(pile, other), lot, grade)
+    }
+
     layers = before.stack(deposit.pile, station).layers
     height = layers.find_where(cell => cell.lot == mistaken.lot) else panic("it was all there")
     _ = @stacks.update((deposit.pile, station), stack => stack.sink_top_layer(height))
@@ -245,6 +314,16 @@ pub fn Yard.replace(edit self, mistaken: Deposit, deposit: Deposit) {
 
 pub spec fn Yard.layers_at(self, pile: Name, station: Int) -> [Cell] {
   if @stacks.row((pile, station)) is some(stack) { stack.layers } else { [] }
+}
+
+// `ledger.each_lot_has_one_grade` shows this of every yard that's saved.
+pub spec fn Yard.has_one_grade_per_lot(self) -> Bool {
+  every pile: Name, station: Int {
+    layers = @layers_at(pile, station)
+    every one in layers {
+      every other in layers { one.lot != other.lot or one.grade == other.grade }
+    }
+  }
 }
 
 pub spec fn Yard.holds_ore_at(self, pile: Name, station: Int) -> Bool {
