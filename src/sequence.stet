@@ -1,6 +1,6 @@
 // What it means to make a sequence of cuts on a yard. Only claims use this.
 import ./ore { Cell }
-import ./stack { kilograms_in, left_of, Method, taken_from }
+import ./stack { kilograms_in, left_of, taken_from }
 import ./trial { Step }
 import ./units { max_stations, Name, Station }
 import ./yard { Cut, Yard }
@@ -86,24 +86,12 @@ pub spec fn have_current_grades(yard: Yard, steps: [Step]) -> Bool {
   }
 }
 
-proof fn parts_keep_their_grades(layers: [Cell], method: Method, wanted: Int) {
-  claim comes_from(taken_from(layers, method, wanted), layers) by {
-    unfold taken_from(layers, method, wanted)
-  }
-
-  claim comes_from(left_of(layers, method, wanted), layers) by {
-    unfold left_of(layers, method, wanted)
-  }
-}
-
 proof fn cuts_leave_grades(yard: Yard, steps: [Step], pile: Name, station: Int) {
   claim comes_from(layers_after(yard, steps, pile, station), yard.layers_at(pile, station))
 
   if steps.last() is some(last) {
     spec earlier = steps[..steps.size - 1]
     cuts_leave_grades(yard, earlier, pile, station)
-    spec was = layers_after(yard, earlier, pile, station)
-    parts_keep_their_grades(was, last.cut.method, last.cut.tonnes.units)
   }
 }
 
@@ -111,16 +99,6 @@ proof fn cut_takes_current_grades(yard: Yard, earlier: [Step], cut: Cut) {
   claim comes_from(ore_for(yard, earlier, cut), yard.layers_at(cut.pile, cut.station))
 
   cuts_leave_grades(yard, earlier, cut.pile, cut.station)
-  spec was = layers_after(yard, earlier, cut.pile, cut.station)
-  parts_keep_their_grades(was, cut.method, cut.tonnes.units)
-}
-
-proof fn none_is_passed_over(yard: Yard, steps: [Step], count: Int) {
-  require can_be_dug(yard, steps) or all_hold(yard, steps), 0 <= count <= steps.size
-  claim those_made(yard, steps[..count]) == steps[..count]
-  decreases count
-
-  if count > 0 { none_is_passed_over(yard, steps, count - 1) }
 }
 
 // A trial isn't stale exactly when all its cuts hold, and their grades haven't changed.
@@ -138,7 +116,6 @@ pub proof fn holding_leaves_out_only_grades(yard: Yard, steps: [Step]) {
       those_made(yard, steps[..at]) == steps[..at]
         and comes_from(ore_for(yard, steps[..at], cut), yard.layers_at(cut.pile, cut.station))
     } by {
-      none_is_passed_over(yard, steps, at)
       cut_takes_current_grades(yard, steps[..at], steps[at].cut)
     }
   }

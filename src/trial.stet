@@ -176,9 +176,6 @@ pub fn Trial.drop_cut(edit self, yard: Yard, number: Size) {
   rest = @steps[..number - 1] + @steps[number..]
   proof sequence.holding_leaves_out_only_grades(yard, was)
   proof sequence.holding_leaves_out_only_grades(yard, rest)
-  prove every at in 0..number - 1 { holds(yard, rest, at) == holds(yard, was, at) } by {
-    prove rest[..at] == was[..at]
-  }
 
   (holds_now, would_hold) = (which_hold(yard, @steps), which_hold(yard, rest))
   for at in number..@steps.size {
