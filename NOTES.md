@@ -1,7 +1,9 @@
 # Notes
 
 ## Open questions
-None.
+**Is a resent assay a repeat if it was saved, before reasons needed a letter or digit, with none?** The
+rule on repeats says `ERR exists`, and the rule on reasons says `ERR bad`. It gets `ERR bad`, since a
+line's form is always checked first.
 
 ## Rules that must always hold
 1. Tonnes deposited always equal tonnes remaining plus tonnes reclaimed.
@@ -29,7 +31,7 @@ None.
 - Rounding makes a trial stale, by even a kilogram.
 - A pile is never removed or resized, even when it's empty. An order and a commit are final too.
 - In a reason, a letter is one of Unicode's category L and a digit is one of Nd, so `½` or an emoji isn't
-  enough. An assay that was saved with no such character is `ERR bad` if it's sent again.
+  enough.
 - Any controller who has signed in may record an exception. There's no second approver.
 - The wrong tonnage is outside the limits, so it needs an exception as a wrong grade does.
 - A request that a bug or the limit on processor time stops is answered as if memory had run short.

@@ -137,6 +137,7 @@ The rules below share these gaps:
   values, and rounding and writing the reply are only tested. So is keeping the four grades apart.
 - The proofs trust the store library, and assume that only this server has written the data. They
   aren't checked again when the data is opened.
+- Where a request is said to be accepted, that supposes that there's memory for it and the disk works.
 
 **Of every saved change,** including any command that's added later (src/state.stet, src/ledger.stet):
 - At every station, tonnes deposited equal tonnes remaining plus tonnes reclaimed. The whole yard's
@@ -145,15 +146,19 @@ The rules below share these gaps:
   equals what was laid there. A withdrawn lot has no ore anywhere.
 - Ore in the yard has its lot's latest grade. A shipment is judged and saved at the grades that stand
   when it commits.
-- A new lot's ore lies on top, spread evenly over just the stations that it names.
+- A new lot's ore is spread evenly over just the stations that it names, and lies on top unless it
+  replaces a lot.
+- A replacement withdraws the old lot in the same change. The new one has its pile, stations and latest
+  grade, and lies just where it did. The other layers keep their weight and their order.
 - A shipment's cuts were each in reach when their turn came, and the yard loses just their ore. Its
   saved blend is the weighted average of that ore.
 - No shipment is committed outside its limits without an exception. A later assay can still put its
   restated blend outside them.
 - An assay changes only the grade of its own lot's layers. A withdrawal removes only its own lot's
   layers, and the rest keep their order.
-- No ore moves without a deposit, a commit or a withdrawal. A shipment's limits, and a committed
-  shipment and its cuts, never change. A lot's record is only added to, and not once it's withdrawn.
+- No ore moves without a deposit, a commit, a withdrawal or a replacement. A shipment's limits, and a
+  committed shipment and its cuts, never change. A lot's record is only added to, and not once it's
+  withdrawn.
 
 **Of today's commands:**
 - A trial that isn't stale or full accepts a cut exactly when its station is in the pile, is in reach
@@ -164,20 +169,23 @@ The rules below share these gaps:
   keeps the cuts before the first that can't be made, and undoing takes back just the last.
 - A `DROP` takes out just its cut, and the others keep their order and their ore. A refused one changes
   nothing.
-- A trial that isn't stale can drop a cut exactly when all its other cuts could still take the same
-  ore, to the kilogram. A stale trial can drop any cut, even if that makes a later cut stale.
+- A trial, stale or not, can drop a cut exactly when every other cut that holds would still hold, to the
+  kilogram. One that isn't stale is never made stale by it.
+- A write is refused as `exists` exactly when that same request is on record. A withdrawal, a commit and
+  an assay of a withdrawn lot never are.
 - A commit saves the session's own trial, with the very ore that was tried. Only a request that asks
   for a write makes one, so trying or dropping cuts changes no pile or record.
 - An order's limits are saved as they were sent. A commit has an exception only if the controller
   gave one, and has their reason.
 - A lot that isn't withdrawn accepts an assay exactly when it has the next number, up to 100. It accepts
-  a withdrawal exactly when none of its ore has shipped. Each is saved as it was sent.
+  a withdrawal exactly when none of its ore has shipped. Each is saved as it was sent, and so is a
+  replacement.
 - A restated blend is the weighted average of the shipment's ore at today's grades. A shipment counts as
   restated exactly when one of those grades differs from the one that it was committed with. It's
   offspec exactly when the restated blend is beyond a limit that the committed blend wasn't beyond.
 - Once a shipment is committed, other trials for it give no blend, ranking or view of a pile.
-- An open shipment accepts any trial that isn't stale and is within its limits. A new lot is accepted
-  whenever its stations are in the pile, have room and each get a kilogram.
+- An open shipment accepts any trial that isn't stale and is within its limits. A deposit with an unused
+  number is accepted whenever its stations are in the pile, have room and each get a kilogram.
 - Until a trial has the tonnage that's aimed for, the ranking has a cut for each station and method
   that can give one, and none that's out of reach. Each has the blend that it would really give, and
   none comes before one with a smaller miss.
@@ -187,13 +195,17 @@ The rules below share these gaps:
 
 **Checked on every save, as well:** a station gains only what a new lot lays there, and loses only what
 is shipped or withdrawn. Only an assay changes a grade. The yard's totals add up, and no lot, order or
-commit is erased or rewritten. A change that breaks one of these isn't saved.
+commit is erased or rewritten. A change that breaks one of these isn't saved. A write can't be built
+with a reason that has no visible letter or digit.
 
 **Only tested:** ties in the ranking, showing just its first `count`, which savepoints stay, which cut a
 refused `DROP` names, that a `DROP` leaves other controllers' trials alone, the totals that `PILES` adds
-up, which shipments `TRACE` finds and what it says they took, and who is recorded as signing.
+up, which shipments `TRACE` finds and what it says they took, who is recorded as signing, when a
+`REPLACE` is accepted and the order of its refusals, and when a refusal is `conflict`.
 Most of those are compared with a kilogram-by-kilogram model of two piles and four grades. Simulated
 races, crashes and disk faults test that a confirmed write is kept, and that none is half done or
 applied twice. Another test checks that a token isn't sent back, logged or saved. test/run.py tries the
-built server at its limits, where `DROP` has to answer within a second, test/year.py that corrections
-and looking back do too on a year's records, and test/upgrade.py that older data can be corrected.
+built server at its limits, where `DROP` and `REPLACE` have to answer within a second, and test/year.py
+checks that corrections and looking back do too on a year's records. test/upgrade.py and
+test/old_reasons.py open and correct older data. test/memory.py checks that a server whose memory is full
+answers every request, and keeps each trial as it should be. slow/ runs some of these at larger sizes.
