@@ -1,8 +1,8 @@
 // These tests run the real main on a simulated network, disk and clock.
 import runtime
 import tasks
-import server/scenarios { checkpoint, power_loss, send_sigterm, set_disk_fault, start, write_bytes }
-import ./client { send, sign_in }
+import server/scenarios { checkpoint, send_sigterm, set_disk_fault, write_bytes }
+import ./client { accepts, expect_transcript, lose_power_and_restart, outline, send, sign_in }
 
 with scenarios
 
@@ -32,9 +32,7 @@ test "nothing runs without a controller's token" {
 test "a pile survives a power failure, and its name can't be used again" {
   with_server(() => {
     expect send("ann", "PILE north 4") == "OK"
-    power_loss()
-    start([])
-    sign_in("cy")
+    lose_power_and_restart()
     expect send("cy", "PILE north 4") == "ERR exists there is already a pile north"
     expect send("cy", "PILE north 9") == "ERR conflict there is already a pile north, which differs"
     expect send("cy", "PILES")
@@ -108,19 +106,15 @@ test "whatever fails, a deposit is whole or absent, and repeating it doesn't cou
 
 // Ann and Bo each have a trial of the pile's only 200 tonnes, for the shipments given.
 fn begin_rival_trials(anns: Str, bos: Str) {
-  for request in [
+  accepts([
     "PILE north 2",
     "DEPOSIT 1 north 1 2 200 fe=62 sio2=4 al2o3=2 p=0.1",
     "ORDER cape tonnes=200/200/200 fe=61/62/63",
     "ORDER dock tonnes=200/200/200 fe=61/62/63",
-  ] {
-    expect send("ann", request) == "OK"
-  }
+  ])
 
   for (controller, shipment) in [("ann", anns), ("bo", bos)] {
-    for request in ["BEGIN {shipment}", "CUT top north 1 100", "CUT face north 2 100"] {
-      expect send(controller, request).starts_with("OK")
-    }
+    accepts(["BEGIN {shipment}", "CUT top north 1 100", "CUT face north 2 100"], controller)
   }
 }
 
@@ -216,9 +210,7 @@ test "a commit that may have been saved can be sent again, and takes its ore onc
     set_disk_fault(:ok)
     expect send("ann", "COMMIT").starts_with("OK cuts=2 ")
 
-    power_loss()
-    start([])
-    sign_in("cy")
+    lose_power_and_restart()
     expect send("cy", "PILES") == emptied
     expect send("cy", "SHIPMENTS") == "LIST 2\ncape committed\ndock open"
   })
@@ -248,9 +240,7 @@ test "an exception, its signer and its cuts survive a power failure" {
     )
     expect record.ends_with("\nexception breaches=tonnes-low reason=the ship is small")
 
-    power_loss()
-    start([])
-    sign_in("cy")
+    lose_power_and_restart()
     expect send("cy", "SHIPMENT dock") == record
     expect send("cy", "CUTS dock") == tried
     expect send("cy", "LOT 1").contains(" by=ann ")
@@ -276,33 +266,9 @@ test "a token isn't sent back, logged or saved, even if it's mistyped" {
 
 // ## Corrections
 
-// Replaces each time with "…", and leaves only a refusal's code and any cut that blocks a drop.
-fn outline(reply: Str) -> Text {
-  if reply.starts_with("ERR buried cut ") { return reply.words().list()[..4].join(" ") }
-  if reply.starts_with("ERR ") { return reply.words().list()[..2].join(" ") }
-  lines = reply.lines().map(line => {
-    line.words().map(word => if word.starts_with("at=") { "at=…" } else { word }).join(" ")
-  })
-
-  lines.join("\n")
-}
-
-// Ann sends each line that begins with "> ", and Bo each that begins with "Bo> ".
-fn expect_transcript(transcript: Str) {
-  var actual = List<Text>()
-  for line in transcript.lines() {
-    (prompt, rest) = line.cut_text("> ")
-    request = rest else continue
-    actual.push(line)
-    actual.push(outline(send(if prompt == "Bo" { "bo" } else { "ann" }, request)))
-  }
-
-  expect actual.join("\n") == transcript
-}
-
 test "lots are corrected before and after they're shipped" {
   with_server(() => {
-    for request in [
+    accepts([
       "PILE north 2",
       "DEPOSIT 1 north 1 2 2000 fe=60 sio2=6 al2o3=3 p=0.1",
       "DEPOSIT 2 north 1 2 2000 fe=64 sio2=2 al2o3=1 p=0.06",
@@ -311,9 +277,7 @@ test "lots are corrected before and after they're shipped" {
       "BEGIN cape",
       "CUT face north 1 1000",
       "COMMIT",
-    ] {
-      expect send("ann", request).starts_with("OK")
-    }
+    ])
 
     // A late assay changes the grade in the yard, and no tonnes.
     expect_transcript("""
@@ -434,10 +398,7 @@ test "lots are corrected before and after they're shipped" {
       """)
 
     // After a restart, every correction is still there.
-    power_loss()
-    start([])
-    scenarios.close("ann")
-    sign_in("ann")
+    lose_power_and_restart()
     expect_transcript("""
       > HISTORY 2
       LIST 4
@@ -558,7 +519,7 @@ test "a lot is never both withdrawn and shipped" {
 
 test "cuts are dropped from a trial, and only the rest are shipped" {
   with_server(() => {
-    for request in [
+    accepts([
       "PILE north 3",
       "PILE south 2",
       "DEPOSIT 1 north 1 3 3000 fe=60 sio2=6 al2o3=3 p=0.1",
@@ -571,9 +532,7 @@ test "cuts are dropped from a trial, and only the rest are shipped" {
       "CUT top south 1 400",
       "SAVEPOINT late",
       "CUT face north 3 500",
-    ] {
-      expect send("ann", request).starts_with("OK")
-    }
+    ])
 
     // The poor cut goes, the next moves up, and its ore is back.
     expect_transcript("""
@@ -690,7 +649,7 @@ test "two controllers who each drop the cut that the other keeps can both commit
 
 test "a lot is replaced in its place, repeats are told from conflicts, and needed cuts are kept" {
   with_server(() => {
-    for request in [
+    accepts([
       "PILE north 2",
       "PILE mid 3",
       "DEPOSIT 1 north 1 2 2000 fe=62 sio2=4 al2o3=2 p=0.08",
@@ -699,9 +658,7 @@ test "a lot is replaced in its place, repeats are told from conflicts, and neede
       "ASSAY 2 1 fe=60 sio2=6 al2o3=3 p=0.1 lab",
       "ORDER cape tonnes=400/500/600 fe=59/60/61",
       "ORDER bay tonnes=100/1000/2000 fe=61/62/64 p=0/0.08/0.12",
-    ] {
-      expect send("ann", request) == "OK"
-    }
+    ])
 
     // The new lot lies where the old one did, at its assayed grade, so a top cut gets the rich
     // ore.
@@ -751,13 +708,7 @@ test "a lot is replaced in its place, repeats are told from conflicts, and neede
 
     // After a restart, the same replacement is a repeat, and these others are refused. A lot under
     // shipped ore can still be replaced.
-    power_loss()
-    start([])
-    for name in ["ann", "bo"] {
-      scenarios.close(name)
-      sign_in(name)
-    }
-
+    lose_power_and_restart()
     expect_transcript("""
       > REPLACE 2 4 2000.001 weighbridge slip
       ERR exists
@@ -876,13 +827,11 @@ test "a lot is replaced in its place, repeats are told from conflicts, and neede
 test "whatever fails, a replacement is whole or absent, is kept if confirmed, and counts once" {
   with_server(() => {
     replacement = "REPLACE 1 3 20 typo"
-    for request in [
+    accepts([
       "PILE north 2",
       "DEPOSIT 1 north 1 2 200 fe=60 sio2=4 al2o3=2 p=0.1",
       "DEPOSIT 2 north 1 2 200 fe=64 sio2=4 al2o3=2 p=0.1",
-    ] {
-      expect send("ann", request) == "OK"
-    }
+    ])
 
     before = view_of_lot("bo")
     first_reply = simulate(() => send("ann", replacement))
