@@ -1,0 +1,120 @@
+// Dropping a cut from a trial.
+import server/scenarios
+import ../main { with_server }
+import ./client { accepts, expect_transcript }
+
+with scenarios
+
+test "cuts are dropped from a trial, and only the rest are shipped" {
+  with_server(() => {
+    accepts([
+      "PILE north 3",
+      "PILE south 2",
+      "DEPOSIT 1 north 1 3 3000 fe=60 sio2=6 al2o3=3 p=0.1",
+      "DEPOSIT 2 north 1 3 3000 fe=64 sio2=2 al2o3=1 p=0.06",
+      "DEPOSIT 3 south 1 2 2000 fe=56 sio2=10 al2o3=5 p=0.14",
+      "ORDER cape tonnes=950/1000/1050 fe=61.5/62/63",
+      "BEGIN cape",
+      "CUT top north 2 300",
+      "SAVEPOINT early",
+      "CUT top south 1 400",
+      "SAVEPOINT late",
+      "CUT face north 3 500",
+    ])
+
+    // The poor cut goes, the next moves up, and its ore is back.
+    expect_transcript("""
+      > DROP 2
+      OK cuts=2 tonnes=800.000 fe=62.7500 sio2=3.2500 al2o3=1.6250 p=0.0725 breaches=tonnes-low
+      > TRIAL
+      LIST 2
+      1 top north 2 tonnes=300.000 fe=64.0000 sio2=2.0000 al2o3=1.0000 p=0.0600
+      2 face north 3 tonnes=500.000 fe=62.0000 sio2=4.0000 al2o3=2.0000 p=0.0800
+      > LAYERS south 1
+      LIST 1
+      lot=3 tonnes=1000.000 fe=56.0000 sio2=10.0000 al2o3=5.0000 p=0.1400
+      """)
+
+    // These are refused, and change nothing.
+    expect_transcript("""
+      > DROP 3
+      ERR missing
+      > DROP 0
+      ERR missing
+      > DROP last
+      ERR bad
+      > DROP 1 2
+      ERR bad
+      Bo> DROP 1
+      ERR trial
+      > BLEND
+      OK cuts=2 tonnes=800.000 fe=62.7500 sio2=3.2500 al2o3=1.6250 p=0.0725 breaches=tonnes-low
+      """)
+
+    // The savepoint after the dropped cut has gone, and the one before it is still there.
+    expect_transcript("""
+      > ROLLBACK late
+      ERR missing
+      > ROLLBACK early
+      OK cuts=1 tonnes=300.000 fe=64.0000 sio2=2.0000 al2o3=1.0000 p=0.0600 breaches=tonnes-low,fe-high
+      """)
+
+    // The only cut can be dropped.
+    expect_transcript("""
+      > DROP 1
+      OK cuts=0 tonnes=0.000 breaches=tonnes-low
+      > DROP 1
+      ERR missing
+      """)
+
+    // An assay makes the first cut stale. The trial stays stale until that cut is dropped.
+    expect_transcript("""
+      > CUT top south 1 400
+      OK cuts=1 tonnes=400.000 fe=56.0000 sio2=10.0000 al2o3=5.0000 p=0.1400 breaches=tonnes-low,fe-low
+      > CUT top north 1 100
+      OK cuts=2 tonnes=500.000 fe=57.6000 sio2=8.4000 al2o3=4.2000 p=0.1240 breaches=tonnes-low,fe-low
+      > CUT face north 3 600
+      OK cuts=3 tonnes=1100.000 fe=60.0000 sio2=6.0000 al2o3=3.0000 p=0.1000 breaches=tonnes-high,fe-low
+      Bo> ASSAY 3 1 fe=52 sio2=14 al2o3=7 p=0.18 lab sheet 45
+      OK
+      > DROP 2
+      OK cuts=2 tonnes=1000.000 fe=59.6000 sio2=6.4000 al2o3=3.2000 p=0.1040 breaches=fe-low
+      > BLEND
+      ERR stale
+      > DROP 1
+      OK cuts=1 tonnes=600.000 fe=62.0000 sio2=4.0000 al2o3=2.0000 p=0.0800 breaches=tonnes-low
+      > BLEND
+      OK cuts=1 tonnes=600.000 fe=62.0000 sio2=4.0000 al2o3=2.0000 p=0.0800 breaches=tonnes-low
+      """)
+
+    // A trial that's too heavy loses a cut, and commits. Only the cuts that are left are shipped.
+    expect_transcript("""
+      > CUT top north 2 300
+      OK cuts=2 tonnes=900.000 fe=62.6667 sio2=3.3333 al2o3=1.6667 p=0.0733 breaches=tonnes-low
+      > CUT top north 2 400
+      OK cuts=3 tonnes=1300.000 fe=63.0769 sio2=2.9231 al2o3=1.4615 p=0.0692 breaches=tonnes-high,fe-high
+      Bo> BEGIN cape
+      OK
+      Bo> CUT top south 2 100
+      OK cuts=1 tonnes=100.000 fe=52.0000 sio2=14.0000 al2o3=7.0000 p=0.1800 breaches=tonnes-low,fe-low
+      > DROP 2
+      OK cuts=2 tonnes=1000.000 fe=62.8000 sio2=3.2000 al2o3=1.6000 p=0.0720 breaches=none
+      > COMMIT
+      OK cuts=2 tonnes=1000.000 fe=62.8000 sio2=3.2000 al2o3=1.6000 p=0.0720 breaches=none
+      > CUTS cape
+      LIST 2
+      1 face north 3 tonnes=600.000 fe=62.0000 sio2=4.0000 al2o3=2.0000 p=0.0800
+      2 top north 2 tonnes=400.000 fe=64.0000 sio2=2.0000 al2o3=1.0000 p=0.0600
+      > PILES
+      LIST 2
+      north stations=3 deposited=6000.000 remaining=5000.000 reclaimed=1000.000
+      south stations=2 deposited=2000.000 remaining=2000.000 reclaimed=0.000
+      """)
+
+    // Bo's trial was for the shipment that has now been committed.
+    expect_transcript("""
+      Bo> DROP 1
+      ERR committed
+      """)
+  })
+}
