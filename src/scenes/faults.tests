@@ -148,6 +148,24 @@ fn view_of_lot(connection: Str) -> List<Text> {
   ["HISTORY 1", "STATIONS north", "PILES"].map(request => outline(send(connection, request)))
 }
 
+// Ann sends a correction of lot 1 while anything may fail, and then Cy sends it again. Cy's has to
+// be saved if Ann's left no trace, and otherwise to get the refusal `repeated` and change nothing.
+fn correct_through_faults(correction: Str, repeated: Str) {
+  before = view_of_lot("bo")
+  first_reply = simulate(() => send("ann", correction))
+
+  let_writes_finish()
+  sign_in("cy")
+  between = view_of_lot("cy")
+  second_reply = send("cy", correction)
+  if second_reply == "OK" {
+    expect between == before and first_reply != "OK"
+  } else {
+    expect between == view_of_lot("cy") and second_reply.starts_with(repeated)
+    expect not first_reply.starts_with("ERR down")
+  }
+}
+
 test "whatever fails, a correction is whole or absent, is kept if confirmed, and counts once" {
   with_server(() => {
     (correction, repeated, station) = each(
@@ -156,48 +174,20 @@ test "whatever fails, a correction is whole or absent, is kept if confirmed, and
     )
     begin_rival_trials("cape", "dock")
     expect send("bo", "ABORT") == "OK"
-    before = view_of_lot("bo")
-    first_reply = simulate(() => send("ann", correction))
-
-    let_writes_finish()
-    sign_in("cy")
-    between = view_of_lot("cy")
-    second_reply = send("cy", correction)
-    after = view_of_lot("cy")
-    if second_reply == "OK" {
-      expect between == before and first_reply != "OK"
-    } else {
-      expect between == after and second_reply.starts_with(repeated)
-      expect not first_reply.starts_with("ERR down")
-    }
-
-    expect after[0].starts_with("LIST 2\n") and after[1].count(station) == 2
+    correct_through_faults(correction, repeated)
+    expect send("cy", "HISTORY 1").starts_with("LIST 2\n")
+    expect send("cy", "STATIONS north").count(station) == 2
   })
 }
 
 test "whatever fails, a replacement is whole or absent, is kept if confirmed, and counts once" {
   with_server(() => {
-    replacement = "REPLACE 1 3 20 typo"
     accepts([
       "PILE north 2",
       "DEPOSIT 1 north 1 2 200 fe=60 sio2=4 al2o3=2 p=0.1",
       "DEPOSIT 2 north 1 2 200 fe=64 sio2=4 al2o3=2 p=0.1",
     ])
-
-    before = view_of_lot("bo")
-    first_reply = simulate(() => send("ann", replacement))
-
-    let_writes_finish()
-    sign_in("cy")
-    between = view_of_lot("cy")
-    second_reply = send("cy", replacement)
-    if second_reply == "OK" {
-      expect between == before and first_reply != "OK"
-    } else {
-      expect between == view_of_lot("cy") and second_reply.starts_with("ERR exists ")
-      expect not first_reply.starts_with("ERR down")
-    }
-
+    correct_through_faults("REPLACE 1 3 20 typo", "ERR exists ")
     expect send("cy", "LOT 1").ends_with(" withdrawn")
     expect send("cy", "LAYERS north {each(1, 2)}") == """
       LIST 2
