@@ -61,3 +61,10 @@ pub fn expect_transcript(transcript: Str) {
 
   expect actual.join("\n") == transcript
 }
+
+// Checks that Ann gets the same replies to `looks` after the steps as she did before them.
+pub fn expect_unchanged(looks: [Str], steps: fn()) {
+  before = looks.map(look => send("ann", look))
+  steps()
+  expect looks.map(look => send("ann", look)) == before
+}
