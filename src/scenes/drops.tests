@@ -1,28 +1,38 @@
 // Dropping a cut from a trial.
 import server/scenarios
 import ../main { with_server }
-import ./client { accepts, expect_transcript }
+import ./client { accepts, expect_transcript, send }
 
 with scenarios
 
-test "cuts are dropped from a trial, and only the rest are shipped" {
-  with_server(() => {
-    accepts([
-      "PILE north 3",
-      "PILE south 2",
-      "DEPOSIT 1 north 1 3 3000 fe=60 sio2=6 al2o3=3 p=0.1",
-      "DEPOSIT 2 north 1 3 3000 fe=64 sio2=2 al2o3=1 p=0.06",
-      "DEPOSIT 3 south 1 2 2000 fe=56 sio2=10 al2o3=5 p=0.14",
-      "ORDER cape tonnes=950/1000/1050 fe=61.5/62/63",
-      "BEGIN cape",
-      "CUT top north 2 300",
-      "SAVEPOINT early",
-      "CUT top south 1 400",
-      "SAVEPOINT late",
-      "CUT face north 3 500",
-    ])
+// North has rich ore over lean, and south has poor ore.
+fn begin_empty_trial() {
+  accepts([
+    "PILE north 3",
+    "PILE south 2",
+    "DEPOSIT 1 north 1 3 3000 fe=60 sio2=6 al2o3=3 p=0.1",
+    "DEPOSIT 2 north 1 3 3000 fe=64 sio2=2 al2o3=1 p=0.06",
+    "DEPOSIT 3 south 1 2 2000 fe=56 sio2=10 al2o3=5 p=0.14",
+    "ORDER cape tonnes=950/1000/1050 fe=61.5/62/63",
+    "BEGIN cape",
+  ])
+}
 
-    // The poor cut goes, the next moves up, and its ore is back.
+// The second cut is of the poor ore, and has a savepoint on each side of it.
+fn try_three_cuts() {
+  begin_empty_trial()
+  accepts([
+    "CUT top north 2 300",
+    "SAVEPOINT early",
+    "CUT top south 1 400",
+    "SAVEPOINT late",
+    "CUT face north 3 500",
+  ])
+}
+
+test "a dropped cut's ore is back, and the next cut moves up" {
+  with_server(() => {
+    try_three_cuts()
     expect_transcript("""
       > DROP 2
       OK cuts=2 tonnes=800.000 fe=62.7500 sio2=3.2500 al2o3=1.6250 p=0.0725 breaches=tonnes-low
@@ -34,8 +44,13 @@ test "cuts are dropped from a trial, and only the rest are shipped" {
       LIST 1
       lot=3 tonnes=1000.000 fe=56.0000 sio2=10.0000 al2o3=5.0000 p=0.1400
       """)
+  })
+}
 
-    // These are refused, and change nothing.
+test "a refused drop changes nothing" {
+  with_server(() => {
+    try_three_cuts()
+    accepts(["DROP 2"])
     expect_transcript("""
       > DROP 3
       ERR missing
@@ -50,24 +65,39 @@ test "cuts are dropped from a trial, and only the rest are shipped" {
       > BLEND
       OK cuts=2 tonnes=800.000 fe=62.7500 sio2=3.2500 al2o3=1.6250 p=0.0725 breaches=tonnes-low
       """)
+    expect send("ann", "ROLLBACK early").starts_with("OK cuts=1 tonnes=300.000 ")
+  })
+}
 
-    // The savepoint after the dropped cut has gone, and the one before it is still there.
+test "a drop loses the savepoint after its cut, and keeps the one before" {
+  with_server(() => {
+    try_three_cuts()
+    accepts(["DROP 2"])
     expect_transcript("""
       > ROLLBACK late
       ERR missing
       > ROLLBACK early
       OK cuts=1 tonnes=300.000 fe=64.0000 sio2=2.0000 al2o3=1.0000 p=0.0600 breaches=tonnes-low,fe-high
       """)
+  })
+}
 
-    // The only cut can be dropped.
+test "the only cut can be dropped" {
+  with_server(() => {
+    begin_empty_trial()
+    accepts(["CUT top north 2 300", "SAVEPOINT early"])
     expect_transcript("""
       > DROP 1
       OK cuts=0 tonnes=0.000 breaches=tonnes-low
       > DROP 1
       ERR missing
       """)
+  })
+}
 
-    // An assay makes the first cut stale. The trial stays stale until that cut is dropped.
+test "a trial stays stale until its stale cut is dropped" {
+  with_server(() => {
+    begin_empty_trial()
     expect_transcript("""
       > CUT top south 1 400
       OK cuts=1 tonnes=400.000 fe=56.0000 sio2=10.0000 al2o3=5.0000 p=0.1400 breaches=tonnes-low,fe-low
@@ -86,8 +116,14 @@ test "cuts are dropped from a trial, and only the rest are shipped" {
       > BLEND
       OK cuts=1 tonnes=600.000 fe=62.0000 sio2=4.0000 al2o3=2.0000 p=0.0800 breaches=tonnes-low
       """)
+  })
+}
 
-    // A trial that's too heavy loses a cut, and commits. Only the cuts that are left are shipped.
+test "a trial that's too heavy loses a cut, and only the rest are shipped" {
+  with_server(() => {
+    begin_empty_trial()
+    accepts(["CUT top south 1 400", "CUT face north 3 600"])
+    accepts(["ASSAY 3 1 fe=52 sio2=14 al2o3=7 p=0.18 lab sheet 45", "DROP 1"])
     expect_transcript("""
       > CUT top north 2 300
       OK cuts=2 tonnes=900.000 fe=62.6667 sio2=3.3333 al2o3=1.6667 p=0.0733 breaches=tonnes-low
