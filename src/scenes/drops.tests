@@ -154,3 +154,86 @@ test "a trial that's too heavy loses a cut, and only the rest are shipped" {
       """)
   })
 }
+
+// ## Cuts that others need
+
+// Lot 3 covers lot 5 at north 1, and lot 6 closes the face of lot 7 at mid 2.
+fn begin_trial_of_covered_ore() {
+  accepts([
+    "PILE north 2",
+    "PILE mid 3",
+    "DEPOSIT 1 north 1 2 2000 fe=61 sio2=5 al2o3=2 p=0.08",
+    "DEPOSIT 5 north 1 2 1800 fe=60 sio2=6 al2o3=3 p=0.1",
+    "DEPOSIT 3 north 1 1 500 fe=64 sio2=2 al2o3=1 p=0.06",
+    "DEPOSIT 6 mid 1 1 100 fe=60 sio2=6 al2o3=3 p=0.1",
+    "DEPOSIT 7 mid 2 3 2000 fe=64 sio2=2 al2o3=1 p=0.06",
+    "ORDER bay tonnes=100/1000/2000 fe=61/62/64 p=0/0.08/0.12",
+    "BEGIN bay",
+  ])
+}
+
+test "an assay doesn't change which cuts can be dropped, and an unrelated cut is kept" {
+  with_server(() => {
+    begin_trial_of_covered_ore()
+    expect_transcript("""
+      > CUT top mid 1 100
+      OK cuts=1 tonnes=100.000 fe=60.0000 sio2=6.0000 al2o3=3.0000 p=0.1000 breaches=fe-low
+      > CUT face mid 2 100
+      OK cuts=2 tonnes=200.000 fe=62.0000 sio2=4.0000 al2o3=2.0000 p=0.0800 breaches=none
+      > CUT top mid 3 50
+      OK cuts=3 tonnes=250.000 fe=62.4000 sio2=3.6000 al2o3=1.8000 p=0.0760 breaches=none
+      > DROP 1
+      ERR buried cut 2
+      Bo> ASSAY 6 1 fe=50 sio2=6 al2o3=3 p=0.1 lab
+      OK
+      > DROP 1
+      ERR buried cut 2
+      > DROP 2
+      OK cuts=2 tonnes=150.000 fe=61.3333 sio2=4.6667 al2o3=2.3333 p=0.0867 breaches=none
+      > DROP 1
+      OK cuts=1 tonnes=50.000 fe=64.0000 sio2=2.0000 al2o3=1.0000 p=0.0600 breaches=tonnes-low
+      > BLEND
+      OK cuts=1 tonnes=50.000 fe=64.0000 sio2=2.0000 al2o3=1.0000 p=0.0600 breaches=tonnes-low
+      """)
+  })
+}
+
+test "a cut that can't be made is passed over, and the cuts after it are still protected" {
+  with_server(() => {
+    begin_trial_of_covered_ore()
+    accepts(["CUT top mid 3 50", "ASSAY 6 1 fe=50 sio2=6 al2o3=3 p=0.1 lab"])
+    expect_transcript("""
+      > CUT top mid 1 100
+      OK cuts=2 tonnes=150.000 fe=54.6667 sio2=4.6667 al2o3=2.3333 p=0.0867 breaches=fe-low
+      > CUT top north 1 500
+      OK cuts=3 tonnes=650.000 fe=61.8462 sio2=2.6154 al2o3=1.3077 p=0.0662 breaches=none
+      > CUT top north 1 150
+      OK cuts=4 tonnes=800.000 fe=61.5000 sio2=3.2500 al2o3=1.6250 p=0.0725 breaches=none
+      Bo> WITHDRAW 6 wrong pile
+      OK
+      > DROP 3
+      ERR buried cut 4
+      > DROP 2
+      OK cuts=3 tonnes=700.000 fe=63.1429 sio2=2.8571 al2o3=1.4286 p=0.0686 breaches=none
+      > BLEND
+      OK cuts=3 tonnes=700.000 fe=63.1429 sio2=2.8571 al2o3=1.4286 p=0.0686 breaches=none
+      """)
+  })
+}
+
+test "once a replacement stops a cut holding, the cut that uncovered it can go" {
+  with_server(() => {
+    begin_trial_of_covered_ore()
+    accepts(["CUT top mid 3 50", "CUT top north 1 500", "CUT top north 1 150"])
+    expect_transcript("""
+      Bo> REPLACE 5 8 2000 slip
+      OK
+      > BLEND
+      ERR stale
+      > DROP 2
+      OK cuts=2 tonnes=200.000 fe=61.0000 sio2=5.0000 al2o3=2.5000 p=0.0900 breaches=none
+      > REFRESH
+      OK dropped=0 cuts=2 tonnes=200.000 fe=64.0000 sio2=2.0000 al2o3=1.0000 p=0.0600 breaches=none
+      """)
+  })
+}
