@@ -52,6 +52,13 @@ test "a first line that's too long closes the connection" {
   })
 }
 
+test "a line may have tabs between its words, and end with a carriage return" {
+  with_server(() => {
+    expect send("ann", "PILE\tt\t2\r") == "OK"
+    expect send("ann", "PILE t 2").starts_with("ERR exists ")
+  })
+}
+
 test "a typing mistake doesn't cost a controller their trial" {
   with_server(() => {
     begin_rival_trials("cape", "dock")

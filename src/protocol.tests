@@ -37,6 +37,12 @@ test "bytes that aren't text aren't a command" {
   expect parse([0xff, 0xfe]) fails Refusal { code: :unknown, .. }
 }
 
+test "a name has at most 32 characters" {
+  var mine = site.after([])
+  expect mine.send("PILE {"x".repeat(32)} 1") == "OK"
+  expect mine.send("PILE {"x".repeat(33)} 1").starts_with("ERR bad ")
+}
+
 test "a reason that shows as nothing is refused" {
   var mine = site.with_layered_pile()
   mine.accepts(["BEGIN cape", "CUT top north 1 5"])

@@ -42,3 +42,27 @@ test "after a restart, a repeat is still told from a different request" {
       """)
   })
 }
+
+test "a repeat is still a repeat when there's no more room" {
+  with_server(() => {
+    for number in 1..=100 { accepts(["PILE p{number} 1"]) }
+    for lot in 1..=250 {
+      accepts(["DEPOSIT {lot} p1 1 1 5 fe=60 sio2=6 al2o3=3 p=0.1"])
+    }
+
+    expect_transcript("""
+      > PILE p100 1
+      ERR exists
+      > PILE p100 2
+      ERR conflict
+      > PILE p101 1
+      ERR full
+      > DEPOSIT 250 p1 1 1 5 fe=60 sio2=6 al2o3=3 p=0.1
+      ERR exists
+      > DEPOSIT 250 p1 1 1 6 fe=60 sio2=6 al2o3=3 p=0.1
+      ERR conflict
+      > DEPOSIT 251 p1 1 1 5 fe=60 sio2=6 al2o3=3 p=0.1
+      ERR full
+      """)
+  })
+}

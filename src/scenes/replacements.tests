@@ -102,3 +102,26 @@ test "a lot under shipped ore can still be replaced" {
       """)
   })
 }
+
+test "a new lot has its own signer and assays, and only the old one's deposit is a repeat" {
+  with_server(() => {
+    accepts([
+      "PILE south 2",
+      "DEPOSIT 4 south 1 2 200 fe=63 sio2=3 al2o3=1 p=0.06",
+      "ASSAY 4 1 fe=64 sio2=2 al2o3=1 p=0.06 lab",
+    ])
+    accepts(["REPLACE 4 6 200 wrong number"], "bo")
+    expect_transcript("""
+      > LOT 6
+      OK pile=south first=1 last=2 tonnes=200.000 fe=64.0000 sio2=2.0000 al2o3=1.0000 p=0.0600 by=bo at=…
+      > ASSAY 6 2 fe=62 sio2=4 al2o3=2 p=0.08 umpire
+      ERR missing
+      > ASSAY 6 1 fe=62 sio2=4 al2o3=2 p=0.08 umpire
+      OK
+      > DEPOSIT 4 south 1 2 200 fe=63 sio2=3 al2o3=1 p=0.06
+      ERR exists
+      > ASSAY 4 1 fe=64 sio2=2 al2o3=1 p=0.06 lab
+      ERR withdrawn
+      """)
+  })
+}
