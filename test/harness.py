@@ -3,6 +3,7 @@
 The test runner sets PROGRAM and PORT.
 """
 import os
+import shutil
 import socket
 import subprocess
 import time
@@ -11,14 +12,40 @@ PORT = int(os.environ["PORT"])
 TOKEN = os.urandom(16).hex()
 
 
-def start(**settings):
-    server = subprocess.Popen(
-        [os.environ["PROGRAM"], "--listen", f"127.0.0.1:{PORT}", "--data", "data"],
-        env={**os.environ, "CONTROLLERS": f"ann:{TOKEN}", **settings},
-        stdout=subprocess.PIPE,
-    )
-    assert server.stdout.readline().startswith(b"listening")
-    return server
+class Server:
+    """Runs for the length of a `with` block. Its data is then removed, unless the block failed."""
+
+    def __init__(self, **settings):
+        self.settings = settings
+
+    def __enter__(self):
+        self.start()
+        return self
+
+    def __exit__(self, failure, *_):
+        self.kill()
+        if not failure:
+            shutil.rmtree("data")
+
+    def start(self):
+        self.process = subprocess.Popen(
+            [os.environ["PROGRAM"], "--listen", f"127.0.0.1:{PORT}", "--data", "data"],
+            env={**os.environ, "CONTROLLERS": f"ann:{TOKEN}", **self.settings},
+            stdout=subprocess.PIPE,
+        )
+        assert self.process.stdout.readline().startswith(b"listening")
+
+    def kill(self):
+        self.process.kill()
+        self.process.wait()
+
+    def kill_and_restart(self):
+        self.kill()
+        self.start()
+
+    def shut_down(self):
+        self.process.terminate()
+        assert self.process.wait(30) == 0
 
 
 class Client:

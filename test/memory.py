@@ -6,11 +6,10 @@ deposits do it all, which is slower.
 """
 import os
 import random
-import shutil
 from concurrent.futures import ThreadPoolExecutor
 from itertools import count
 
-from harness import Client, start
+from harness import Client, Server
 
 MEGABYTES = int(os.environ.get("MEGABYTES", "128"))
 SHIPMENTS = int(os.environ.get("SHIPMENTS", "330"))
@@ -151,13 +150,8 @@ def trials_leave_room_for_replies(client):
 
 
 for scene in [large_trials_outlast_any_request, a_trial_outlasts_full_memory, trials_leave_room_for_replies]:
-    server = start(STET_MEMORY=f"{MEGABYTES}M")
-    try:
+    with Server(STET_MEMORY=f"{MEGABYTES}M"):
         owner = Client()
         owner.accepts("ORDER c tonnes=1/10000000/10000000 fe=61/62/63")
         lay(owner, range(1000))
         scene(owner)
-    finally:
-        server.kill()
-        server.wait()
-    shutil.rmtree("data")

@@ -14,18 +14,15 @@ The server of that time wrote the fixture, when it was sent:
 import shutil
 from pathlib import Path
 
-from harness import Client, start
+from harness import Client, Server
 
 shutil.unpack_archive(Path(__file__).parent / "fixtures" / "before-replacements.tar.gz")
-server = start()
-try:
+with Server() as server:
     client = Client()
     assert client.send("DEPOSIT 1 north 1 1 1000 fe=60 sio2=6 al2o3=3 p=0.1").startswith("ERR exists ")
     client.accepts("REPLACE 1 4 100 typo")
 
-    server.kill()
-    server.wait()
-    server = start()
+    server.kill_and_restart()
     client = Client()
     assert client.send("HISTORY 1")[1].endswith(" reason=\u00ad")
     assert client.send("HISTORY 2")[1].endswith(" reason=...")
@@ -34,5 +31,3 @@ try:
         "lot=3 tonnes=998.000 fe=60.0000 sio2=6.0000 al2o3=3.0000 p=0.1000",
         "lot=4 tonnes=100.000 fe=62.0000 sio2=4.0000 al2o3=2.0000 p=0.0700",
     ]
-finally:
-    server.kill()

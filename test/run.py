@@ -7,7 +7,7 @@ import os
 import time
 from concurrent.futures import ThreadPoolExecutor
 
-from harness import Client, promptly, start
+from harness import Client, Server, promptly
 
 PILES = int(os.environ.get("PILES", "1"))
 STATIONS, LAYERS, CUTS = 100, 250, 1000
@@ -94,17 +94,11 @@ def records():
     return [client.timed(request) for request in ["PILES", "SHIPMENTS", "SHIPMENT big", "CUTS big"]]
 
 
-server = start()
-try:
+with Server() as server:
     fifty_rivals_share_ore_for_ten()
     the_largest_trial_commits()
     the_largest_shipment_is_restated()
     before = records()
-    server.kill()
-    server.wait()
-    server = start()
+    server.kill_and_restart()
     assert records() == before
-    server.terminate()
-    assert server.wait(30) == 0
-finally:
-    server.kill()
+    server.shut_down()

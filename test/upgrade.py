@@ -14,13 +14,12 @@ The server of that time wrote the fixture, when it was sent:
 import shutil
 from pathlib import Path
 
-from harness import Client, start
+from harness import Client, Server
 
 DEPOSIT = "deposit fe=64.0000 sio2=2.0000 al2o3=1.0000 p=0.0600 by=ann at=2027-01-07T17:15:54.444Z"
 
 shutil.unpack_archive(Path(__file__).parent / "fixtures" / "before-corrections.tar.gz")
-server = start()
-try:
+with Server() as server:
     client = Client()
     assert client.send("HISTORY 2") == [DEPOSIT]
     assert client.send("SHIPMENTS") == ["cape committed"]
@@ -28,9 +27,7 @@ try:
     client.accepts("WITHDRAW 3 wrong pile")
     assert client.send("WITHDRAW 1 wrong pile").startswith("ERR shipped ")
 
-    server.kill()
-    server.wait()
-    server = start()
+    server.kill_and_restart()
     client = Client()
     assert client.send("HISTORY 2")[:-1] == [DEPOSIT]
     assert client.send("SHIPMENTS") == ["cape committed offspec"]
@@ -41,5 +38,3 @@ try:
         "lot=2 tonnes=500.000 fe=62.0000 sio2=4.0000 al2o3=2.0000 p=0.0700",
         "lot=1 tonnes=500.000 fe=60.0000 sio2=6.0000 al2o3=3.0000 p=0.1000",
     ]
-finally:
-    server.kill()

@@ -6,7 +6,7 @@ first pile's lots has, up to 99.
 """
 import os
 
-from harness import Client, promptly, start
+from harness import Client, Server, promptly
 
 LAYERS = int(os.environ.get("LAYERS", "50"))
 ASSAYS = int(os.environ.get("ASSAYS", "10"))
@@ -58,15 +58,10 @@ def look_back(client):
     assert promptly(client, f"TRACE {SPARE}") == []
 
 
-server = start()
-try:
+with Server() as server:
     client = Client()
     fill(client)
     correct(client)
     look_back(client)
-    server.kill()
-    server.wait()
-    server = start()
+    server.kill_and_restart()
     look_back(Client())
-finally:
-    server.kill()
