@@ -206,6 +206,6 @@ Most of those are compared with a kilogram-by-kilogram model of two piles and fo
 races, crashes and disk faults test that a confirmed write is kept, and that none is half done or
 applied twice. Another test checks that a token isn't sent back, logged or saved. test/run.py tries the
 built server at its limits, where `DROP` and `REPLACE` have to answer within a second, and test/year.py
-checks that corrections and looking back do too on a year's records. test/upgrade.py and
-test/old_reasons.py open and correct older data. test/memory.py checks that a server whose memory is full
+checks that corrections and looking back do too on a year's records. test/old_data.py
+opens and corrects older data. test/memory.py checks that a server whose memory is full
 answers every request, and keeps each trial as it should be. slow/ runs some of these at larger sizes.
