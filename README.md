@@ -204,7 +204,7 @@ up, which shipments `TRACE` finds and what it says they took, who is recorded as
 `REPLACE` is accepted and the order of its refusals, and when a refusal is `conflict`.
 Most of those are compared with a kilogram-by-kilogram model of two piles and four grades. Simulated
 races, crashes and disk faults test that a confirmed write is kept, and that none is half done or
-applied twice. Another test checks that a token isn't sent back, logged or saved. test/run.py tries the
+applied twice. Another test checks that a token isn't sent back, logged or saved. test/size_limits.py tries the
 built server at its limits, where `DROP` and `REPLACE` have to answer within a second, and test/year.py
 checks that corrections and looking back do too on a year's records. test/old_data.py
 opens and corrects older data. test/memory.py checks that a server whose memory is full

@@ -1,7 +1,8 @@
 #!/usr/bin/env python3
-"""Tries the built server with real sockets: many rivals, a kill, and the largest trial.
+"""Tries the built server at its size limits: many rivals, full stations and the largest trial.
+What they leave on record has to survive a kill.
 
-The test runner sets PROGRAM and PORT. PILES is how many piles to fill to their limits.
+PILES is how many piles to fill to their limits.
 """
 import os
 import time
