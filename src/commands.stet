@@ -34,7 +34,7 @@ spec fn is_repeat(state: State, command: Command) -> Bool {
       and saved.grade == grade
       and saved.reason == reason
     :replace(old_id, new_id, tonnes, reason) =>
-      ledger.has_replacement(state, old_id, new_id, tonnes, reason)
+      ledger.repeats_replacement(state, old_id, new_id, tonnes, reason)
     :order(name, target) => state.shipments.row(name)?.target == target
     :withdraw(_, _) | :commit(_, _) => false
   }

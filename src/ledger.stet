@@ -4,7 +4,7 @@ import server/store
 import ./lot { Assay }
 import ./ore { Analyte, Blend, Grade }
 import ./sequence { can_be_dug, is_left_by }
-import ./stack { held }
+import ./stack { kilograms_of_lot }
 import ./state { State }
 import ./trial { Step }
 import ./units { Amount, LotId, Name }
@@ -29,12 +29,12 @@ pub spec fn standing_grade(state: State, id: LotId) -> Grade? {
 }
 
 pub spec fn lying(yard: Yard, origin: Origin) -> Int {
-  held(yard.layers_at(origin.pile, origin.station), origin.lot, origin.grade)
+  kilograms_of_lot(yard.layers_at(origin.pile, origin.station), origin.lot, origin.grade)
 }
 
 pub spec fn claimed_by(step: Step, origin: Origin) -> Int {
   if step.cut.pile != origin.pile or step.cut.station != origin.station { return 0 }
-  held(step.cells, origin.lot, origin.grade)
+  kilograms_of_lot(step.cells, origin.lot, origin.grade)
 }
 
 // The kilograms of it in all the saved cuts of all the shipments.
@@ -155,7 +155,7 @@ pub proof fn shortfall_is_claimed(state: State, id: LotId) {
 }
 
 // Whether it's on record that one lot was replaced by another of this weight, for this reason.
-pub spec fn has_replacement(
+pub spec fn repeats_replacement(
   state: State,
   old_id: LotId,
   new_id: LotId,
@@ -263,7 +263,7 @@ pub proof fn dug_ore_is_current(state: State, step: Step) {
 
 // Whether a lot that stood is now withdrawn, and a deposit with its pile, its stations and its
 // grade lies just where it did.
-pub spec fn is_replaced(before: State, after: State, id: LotId, deposit: Deposit) -> Bool {
+pub spec fn replacement_is_made(before: State, after: State, id: LotId, deposit: Deposit) -> Bool {
   before.lots.row(id) is some(was)
     and was.withdrawal is none
     and after.lots.row(id)?.withdrawal is not none
@@ -271,7 +271,7 @@ pub spec fn is_replaced(before: State, after: State, id: LotId, deposit: Deposit
     and deposit.first == was.deposit.first
     and deposit.last == was.deposit.last
     and standing_grade(before, id) == deposit.grade
-    and after.yard.has_replaced(before.yard, was.deposit.lot, deposit)
+    and after.yard.has_swapped_layers(before.yard, was.deposit.lot, deposit)
 }
 
 // A new lot's ore is laid as its record says: on top, or else in place of the lot that it replaces.
@@ -280,7 +280,7 @@ pub spec fn lots_are_laid(before: State, after: State) -> Bool {
     if before.lots.row(id) is none and after.lots.row(id) is some(lot) {
       lot.deposit.lot == id and match lot.replaces {
         none => after.yard.has_gained(before.yard, lot.deposit)
-        some(mistaken) => is_replaced(before, after, mistaken, lot.deposit)
+        some(mistaken) => replacement_is_made(before, after, mistaken, lot.deposit)
       }
     }
   }

@@ -57,7 +57,7 @@ pub spec fn those_made(yard: Yard, steps: [Step]) -> [Step] {
 }
 
 // Whether a cut is one of those, and takes the same tonnes of the same lots as when it was tried.
-pub spec fn holds(yard: Yard, steps: [Step], at: Int) -> Bool {
+pub spec fn cut_holds(yard: Yard, steps: [Step], at: Int) -> Bool {
   if not 0 <= at < steps.size { return false }
   (earlier, step) = (those_made(yard, steps[..at]), steps[at])
   cells = ore_for(yard, earlier, step.cut)
@@ -68,8 +68,8 @@ pub spec fn holds(yard: Yard, steps: [Step], at: Int) -> Bool {
     }
 }
 
-pub spec fn all_hold(yard: Yard, steps: [Step]) -> Bool {
-  every at in 0..steps.size { holds(yard, steps, at) }
+pub spec fn all_cuts_hold(yard: Yard, steps: [Step]) -> Bool {
+  every at in 0..steps.size { cut_holds(yard, steps, at) }
 }
 
 // Whether each of these cells has the lot and the grade of one of the layers.
@@ -103,14 +103,17 @@ proof fn cut_takes_current_grades(yard: Yard, earlier: [Step], cut: Cut) {
 
 // A trial isn't stale exactly when all its cuts hold, and their grades haven't changed.
 pub proof fn holding_leaves_out_only_grades(yard: Yard, steps: [Step]) {
-  claim if can_be_dug(yard, steps) { all_hold(yard, steps) and have_current_grades(yard, steps) }
+  claim if can_be_dug(yard, steps) {
+    all_cuts_hold(yard, steps) and have_current_grades(yard, steps)
+  }
+
   claim if yard.has_one_grade_per_lot()
-      and all_hold(yard, steps)
+      and all_cuts_hold(yard, steps)
       and have_current_grades(yard, steps) {
     can_be_dug(yard, steps)
   }
 
-  if can_be_dug(yard, steps) or all_hold(yard, steps) {
+  if can_be_dug(yard, steps) or all_cuts_hold(yard, steps) {
     prove every at in 0..steps.size {
       cut = steps[at].cut
       those_made(yard, steps[..at]) == steps[..at]

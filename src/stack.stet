@@ -51,7 +51,10 @@ pub fn Stack.sink_top_layer(edit self, height: Size) {
 
   spec was = old @layers
   claim @layers == was[..height] + [was[was.size - 1]] + was[height..was.size - 1]
-  claim every lot: LotId, grade: Grade? { held(@layers, lot, grade) == held(was, lot, grade) }
+  claim every lot: LotId, grade: Grade? {
+    kilograms_of_lot(@layers, lot, grade) == kilograms_of_lot(was, lot, grade)
+  }
+
   claim @deposited == old @deposited and @reclaimed == old @reclaimed
 
   top = @layers.pop() else never
@@ -61,11 +64,11 @@ pub fn Stack.sink_top_layer(edit self, height: Size) {
 // The same layers in the same order, with one lot's at a new grade.
 pub spec fn regraded(layers: [Cell], lot: LotId, grade: Grade) -> [Cell] {
   claim every other: LotId, wanted: Grade? {
-    held(result, other, wanted)
+    kilograms_of_lot(result, other, wanted)
       == if other != lot or wanted is none {
-        held(layers, other, wanted)
+        kilograms_of_lot(layers, other, wanted)
       } else if wanted == grade {
-        held(layers, lot, none)
+        kilograms_of_lot(layers, lot, none)
       } else {
         0
       }
@@ -84,7 +87,8 @@ pub fn Stack.regrade(edit self, lot: LotId, grade: Grade) {
 // The other lots' layers, in the same order.
 pub spec fn without(layers: [Cell], lot: LotId) -> [Cell] {
   claim every other: LotId, grade: Grade? {
-    held(result, other, grade) == if other == lot { 0 } else { held(layers, other, grade) }
+    kilograms_of_lot(result, other, grade)
+      == if other == lot { 0 } else { kilograms_of_lot(layers, other, grade) }
   }
 
   layers.filter(cell => cell.lot != lot)
@@ -92,7 +96,8 @@ pub spec fn without(layers: [Cell], lot: LotId) -> [Cell] {
 
 // Takes out a lot's ore as if it had never been deposited, and returns its weight.
 pub fn Stack.withdraw(edit self, lot: LotId) -> Tonnes {
-  claim @layers == without(old @layers, lot) and result.units == held(old @layers, lot, none)
+  claim @layers == without(old @layers, lot)
+    and result.units == kilograms_of_lot(old @layers, lot, none)
   claim @deposited == old @deposited - result and @reclaimed == old @reclaimed
 
   tonnes = ore.weigh(@layers.filter(cell => cell.lot == lot))
@@ -102,7 +107,7 @@ pub fn Stack.withdraw(edit self, lot: LotId) -> Tonnes {
 }
 
 // The kilograms of one lot among some cells, at one grade or, given none, at any.
-pub spec fn held(cells: [Cell], lot: LotId, grade: Grade?) -> Int {
+pub spec fn kilograms_of_lot(cells: [Cell], lot: LotId, grade: Grade?) -> Int {
   cells.sum(cell => {
     if cell.lot == lot and (grade is none or grade == cell.grade) { cell.tonnes.units } else { 0 }
   })
@@ -177,7 +182,8 @@ pub fn Stack.dig(edit self, method: Method, tonnes: Amount) -> List<Cell> {
   // Whatever a cut gets of a lot is gone from the station, so no later cut can get it again.
   claim if succeeds {
     every lot: LotId, grade: Grade? {
-      held(result, lot, grade) + held(@layers, lot, grade) == held(old @layers, lot, grade)
+      kilograms_of_lot(result, lot, grade) + kilograms_of_lot(@layers, lot, grade)
+        == kilograms_of_lot(old @layers, lot, grade)
     }
   }
 
@@ -199,7 +205,8 @@ pub fn Stack.dig(edit self, method: Method, tonnes: Amount) -> List<Cell> {
       == taken_from_lowest(below, method, tonnes.units, total)
     invariant left.sum(each => each.tonnes.units) + taken.sum(each => each.tonnes.units) == below
     invariant every lot: LotId, grade: Grade? {
-      held(taken, lot, grade) + held(left, lot, grade) == held(@layers[..at], lot, grade)
+      kilograms_of_lot(taken, lot, grade) + kilograms_of_lot(left, lot, grade)
+        == kilograms_of_lot(@layers[..at], lot, grade)
     }
 
     invariant taken == range_list(0, at)

@@ -225,11 +225,12 @@ pub fn State.record_replacement(
 ) {
   claim if succeeds and ledger.balances(old self) { ledger.balances(self) }
   claim if succeeds {
-    @lots.row(new_id) is some(lot) and ledger.is_replaced(old self, self, old_id, lot.deposit)
+    @lots.row(new_id) is some(lot)
+      and ledger.replacement_is_made(old self, self, old_id, lot.deposit)
   }
 
   claim (fails Refusal { code: :exists, .. })
-    == ledger.has_replacement(old self, old_id, new_id, tonnes, withdrawal.reason)
+    == ledger.repeats_replacement(old self, old_id, new_id, tonnes, withdrawal.reason)
 
   proof ledger.shortfall_is_claimed(self, old_id)
   var mistaken = @lot(old_id)

@@ -4,7 +4,7 @@
 import ./ledger { claimed_by, lying, Origin }
 import ./ore { Blend, Cell }
 import ./refusal { Refusal }
-import ./sequence { can_be_dug, can_follow, holds, is_left_by, ore_for }
+import ./sequence { can_be_dug, can_follow, cut_holds, is_left_by, ore_for }
 import ./units { Amount, LotId, Name }
 import ./yard { Cut, Yard }
 
@@ -150,14 +150,14 @@ pub fn Trial.drop_cut(edit self, yard: Yard, number: Size) {
   claim if fails { identical(self, old self) }
   claim succeeds
     == (1 <= number <= was.size and every at in number..was.size {
-      if holds(yard, was, at) { holds(yard, was[..number - 1] + was[number..], at - 1) }
+      if cut_holds(yard, was, at) { cut_holds(yard, was[..number - 1] + was[number..], at - 1) }
     })
 
   // Stale or not, no other cut loses the ore that it could still take.
   claim if succeeds {
     every at in 0..was.size {
-      if at != number - 1 and holds(yard, was, at) {
-        holds(yard, @steps, if at < number { at } else { at - 1 })
+      if at != number - 1 and cut_holds(yard, was, at) {
+        cut_holds(yard, @steps, if at < number { at } else { at - 1 })
       }
     }
   }
@@ -177,7 +177,7 @@ pub fn Trial.drop_cut(edit self, yard: Yard, number: Size) {
   proof sequence.holding_leaves_out_only_grades(yard, was)
   proof sequence.holding_leaves_out_only_grades(yard, rest)
 
-  (holds_now, would_hold) = (which_hold(yard, @steps), which_hold(yard, rest))
+  (holds_now, would_hold) = (which_cuts_hold(yard, @steps), which_cuts_hold(yard, rest))
   for at in number..@steps.size {
     if holds_now[at] and not would_hold[at - 1] {
       fail Refusal(:buried, "cut {at + 1} can't take the same ore without cut {number}")
@@ -190,14 +190,15 @@ pub fn Trial.drop_cut(edit self, yard: Yard, number: Size) {
 
 // Makes the cuts in order, passing over any that can't be made. A cut holds if it takes the same
 // tonnes of the same lots as when it was tried, whatever their grades.
-fn which_hold(yard: Yard, steps: [Step]) -> List<Bool> {
+fn which_cuts_hold(yard: Yard, steps: [Step]) -> List<Bool> {
   claim result.size == steps.size
-  claim every at in 0..steps.size { result[at] == holds(yard, steps, at) }
+  claim every at in 0..steps.size { result[at] == cut_holds(yard, steps, at) }
 
   var draft = copy yard, found = List<Bool>()
   for at, step in steps {
     invariant is_left_by(draft, yard, sequence.those_made(yard, steps[..at]))
-    invariant found.size == at and every done in 0..at { found[done] == holds(yard, steps, done) }
+    invariant found.size == at
+      and every done in 0..at { found[done] == cut_holds(yard, steps, done) }
 
     // allow(lost-edit): the cuts are only being tried
     cells = draft.dig(step.cut) catch _ {

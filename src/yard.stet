@@ -3,8 +3,8 @@ import server/store
 import ./ore { Cell, Grade }
 import ./refusal { already_used, Refusal }
 import ./stack {
-  held, is_dug_from_top, kilograms_deposited, kilograms_reclaimed, left_of, max_layers, Method,
-  regraded, Stack, taken_from, without,
+  kilograms_of_lot, is_dug_from_top, kilograms_deposited, kilograms_reclaimed, left_of, max_layers,
+  Method, regraded, Stack, taken_from, without,
 }
 import ./units { Amount, LotId, Name, Station, Tonnes }
 
@@ -174,7 +174,7 @@ pub spec fn Yard.has_lost(self, was: Yard, deposit: Deposit) -> Bool {
 
 // Whether this is `was` with a deposit in a lot's place, and no other change to its piles or its
 // ore.
-pub spec fn Yard.has_replaced(self, was: Yard, lot: LotId, deposit: Deposit) -> Bool {
+pub spec fn Yard.has_swapped_layers(self, was: Yard, lot: LotId, deposit: Deposit) -> Bool {
   identical(@piles, was.piles) and every pile: Name, station: Int {
     (before, now) = (was.layers_at(pile, station), @layers_at(pile, station))
     if deposit.covers(pile, station) {
@@ -188,7 +188,7 @@ pub spec fn Yard.has_replaced(self, was: Yard, lot: LotId, deposit: Deposit) -> 
 // The kilograms by which a station is short of its share of a deposit.
 pub spec fn Yard.shortfall(self, deposit: Deposit, station: Int) -> Int {
   deposit.share_at(deposit.pile, station)
-    - held(@layers_at(deposit.pile, station), deposit.lot, none)
+    - kilograms_of_lot(@layers_at(deposit.pile, station), deposit.lot, none)
 }
 
 // Whether no station has more than its share of a deposit.
@@ -268,7 +268,7 @@ pub fn Yard.replace(edit self, mistaken: Deposit, deposit: Deposit) {
     @has_moved(old self, deposit.tonnes.units - mistaken.tonnes.units, 0)
   }
 
-  claim if succeeds { @has_replaced(old self, mistaken.lot, deposit) }
+  claim if succeeds { @has_swapped_layers(old self, mistaken.lot, deposit) }
 
   // All of the old lot was there to be taken back.
   claim if succeeds and (old self).has_no_excess(mistaken) { (old self).has_all_of(mistaken) }
@@ -279,8 +279,8 @@ pub fn Yard.replace(edit self, mistaken: Deposit, deposit: Deposit) {
       was = (old self).layers_at(pile, station)
       is_gone = lot == mistaken.lot and mistaken.covers(pile, station)
       is_new = lot == deposit.lot and (grade is none or grade == deposit.grade)
-      held(@layers_at(pile, station), lot, grade)
-        == (if is_gone { 0 } else { held(was, lot, grade) })
+      kilograms_of_lot(@layers_at(pile, station), lot, grade)
+        == (if is_gone { 0 } else { kilograms_of_lot(was, lot, grade) })
           + if is_new { deposit.share_at(pile, station) } else { 0 }
     }
   }
@@ -301,7 +301,8 @@ pub fn Yard.replace(edit self, mistaken: Deposit, deposit: Deposit) {
     }
 
     invariant every pile: Name, other: Int, lot: LotId, grade: Grade? {
-      held(@layers_at(pile, other), lot, grade) == held(on_top.layers_at(pile, other), lot, grade)
+      kilograms_of_lot(@layers_at(pile, other), lot, grade)
+        == kilograms_of_lot(on_top.layers_at(pile, other), lot, grade)
     }
 
     layers = before.stack(deposit.pile, station).layers
@@ -326,14 +327,14 @@ pub spec fn Yard.has_one_grade_per_lot(self) -> Bool {
   }
 }
 
-pub spec fn Yard.holds_ore_at(self, pile: Name, station: Int) -> Bool {
+pub spec fn Yard.has_ore_at(self, pile: Name, station: Int) -> Bool {
   @layers_at(pile, station).size > 0
 }
 
 // Whether a machine can drive up to the station from one end of the pile without meeting ore.
 pub spec fn Yard.is_open_from_an_end(self, pile: Name, station: Int) -> Bool {
-  (every other in 1..station { not @holds_ore_at(pile, other) })
-    or every other in station + 1..units.max_stations + 1 { not @holds_ore_at(pile, other) }
+  (every other in 1..station { not @has_ore_at(pile, other) })
+    or every other in station + 1..units.max_stations + 1 { not @has_ore_at(pile, other) }
 }
 
 pub fn Yard.can_reach(self, method: Method, pile: Name, station: Station) -> Bool {
@@ -347,7 +348,7 @@ pub fn Yard.can_reach(self, method: Method, pile: Name, station: Station) -> Boo
 
 // Whether there's no ore at the stations from `from` up to, but not including, `to`.
 fn Yard.is_clear(self, pile: Name, from: Int, to: Int) -> Bool {
-  claim result == every station in from..to { not @holds_ore_at(pile, station) }
+  claim result == every station in from..to { not @has_ore_at(pile, station) }
 
   for station in from..to {
     if @stacks.read((pile, station), stack => not stack.layers.is_empty()) == true { return false }
@@ -375,8 +376,9 @@ pub fn Yard.dig(edit self, cut: Cut) -> List<Cell> {
 
   claim if succeeds {
     every lot: LotId, grade: Grade? {
-      held(result, lot, grade) + held(@layers_at(cut.pile, cut.station), lot, grade)
-        == held(was, lot, grade)
+      kilograms_of_lot(result, lot, grade)
+          + kilograms_of_lot(@layers_at(cut.pile, cut.station), lot, grade)
+        == kilograms_of_lot(was, lot, grade)
     }
   }
 
