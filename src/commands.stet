@@ -33,8 +33,8 @@ spec fn is_repeat(state: State, command: Command) -> Bool {
       and lot.assays.get(number - 1) is some(saved)
       and saved.grade == grade
       and saved.reason == reason
-    :replace(old_id, new_id, tonnes, reason) =>
-      ledger.repeats_replacement(state, old_id, new_id, tonnes, reason)
+    :replace(old_lot, new_lot, tonnes, reason) =>
+      ledger.repeats_replacement(state, old_lot, new_lot, tonnes, reason)
     :order(name, target) => state.shipments.row(name)?.target == target
     :withdraw(_, _) | :commit(_, _) => false
   }
@@ -63,10 +63,10 @@ pub fn run(edit state: State, command: Command, signature: Signature) -> Text {
     state.lots.row(id)?.withdrawal == Withdrawal { reason, signature }
   }
 
-  claim if succeeds and command is :replace(old_id, new_id, tonnes, reason) {
-    state.lots.row(old_id)?.withdrawal == Withdrawal { reason, signature }
-      and state.lots.row(new_id) is some(lot)
-      and lot.replaces == old_id
+  claim if succeeds and command is :replace(old_lot, new_lot, tonnes, reason) {
+    state.lots.row(old_lot)?.withdrawal == Withdrawal { reason, signature }
+      and state.lots.row(new_lot) is some(lot)
+      and lot.replaces == old_lot
       and lot.deposit.tonnes == tonnes
       and lot.signature == signature
   }
@@ -91,8 +91,8 @@ pub fn run(edit state: State, command: Command, signature: Signature) -> Text {
     :assay(id, number, grade, reason) =>
       state.record_assay(id, number, Assay { grade, reason, signature })
     :withdraw(id, reason) => state.record_withdrawal(id, Withdrawal { reason, signature })
-    :replace(old_id, new_id, tonnes, reason) =>
-      state.record_replacement(old_id, new_id, tonnes, Withdrawal { reason, signature })
+    :replace(old_lot, new_lot, tonnes, reason) =>
+      state.record_replacement(old_lot, new_lot, tonnes, Withdrawal { reason, signature })
     :order(shipment, target) => state.record_order(shipment, target)
     :commit(tried, exception) => state.commit(tried.shipment, tried.steps, exception, signature)
   }

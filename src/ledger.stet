@@ -22,8 +22,8 @@ spec fn laid(state: State, origin: Origin) -> Int {
   if lot.withdrawal is none { lot.deposit.share_at(origin.pile, origin.station) } else { 0 }
 }
 
-// The grade of a lot's latest assay, or else of its deposit.
-pub spec fn standing_grade(state: State, id: LotId) -> Grade? {
+// The grade of a lot's last assay, or else of its deposit.
+pub spec fn current_grade(state: State, id: LotId) -> Grade? {
   lot = state.lots.row(id) else return none
   if lot.assays.size == 0 { lot.deposit.grade } else { lot.assays[lot.assays.size - 1].grade }
 }
@@ -50,11 +50,11 @@ pub spec fn is_unclaimed(state: State, lot: LotId) -> Bool {
 }
 
 // Each kilogram that was laid is still lying there, or else is claimed by one cut. What's lying has
-// its lot's standing grade, and what's claimed has a grade that's in its lot's history.
+// its lot's current grade, and what's claimed has a grade that's in its lot's history.
 pub spec fn balances_at(state: State, origin: Origin) -> Bool {
   (in_yard, in_cuts) = (lying(state.yard, origin), claimed(state.steps, origin))
   grade = origin.grade else return in_yard + in_cuts == laid(state, origin)
-  (in_yard == 0 or standing_grade(state, origin.lot) == grade)
+  (in_yard == 0 or current_grade(state, origin.lot) == grade)
     and (in_cuts == 0 or (state.lots.row(origin.lot) is some(lot) and lot.has_had(grade)))
 }
 
@@ -121,7 +121,7 @@ pub proof fn each_lot_has_one_grade(state: State) {
 
   prove every pile: Name, station: Int {
     every cell in state.yard.layers_at(pile, station) {
-      standing_grade(state, cell.lot) == cell.grade
+      current_grade(state, cell.lot) == cell.grade
     }
   } by {
     spec origin = Origin { pile, station, lot: cell.lot, grade: cell.grade }
@@ -157,15 +157,15 @@ pub proof fn shortfall_is_claimed(state: State, id: LotId) {
 // Whether it's on record that one lot was replaced by another of this weight, for this reason.
 pub spec fn repeats_replacement(
   state: State,
-  old_id: LotId,
-  new_id: LotId,
+  old_lot: LotId,
+  new_lot: LotId,
   tonnes: Amount,
   reason: Str,
 ) -> Bool {
-  state.lots.row(new_id) is some(lot)
-    and lot.replaces == old_id
+  state.lots.row(new_lot) is some(lot)
+    and lot.replaces == old_lot
     and lot.deposit.tonnes == tonnes
-    and state.lots.row(old_id)?.withdrawal is some(withdrawal)
+    and state.lots.row(old_lot)?.withdrawal is some(withdrawal)
     and withdrawal.reason == reason
 }
 
@@ -229,26 +229,26 @@ pub spec fn commits_are_dug(before: State, after: State) -> Bool {
   }
 }
 
-pub spec fn has_standing_grades(state: State, step: Step) -> Bool {
-  every cell in step.cells { standing_grade(state, cell.lot) == cell.grade }
+pub spec fn has_current_grades(state: State, step: Step) -> Bool {
+  every cell in step.cells { current_grade(state, cell.lot) == cell.grade }
 }
 
-// A commit's ore is saved, and so is judged, at the grades that stand.
+// A commit's ore is saved, and so is judged, at the current grades.
 pub spec fn commits_are_current(before: State, after: State) -> Bool {
   every name: Name, number: Int {
     if before.steps.row((name, number)) is none and after.steps.row((name, number)) is some(step) {
-      has_standing_grades(after, step)
+      has_current_grades(after, step)
     }
   }
 }
 
-// A cut that takes only ore that's lying in the yard takes it at the standing grades.
+// A cut that takes only ore that's lying in the yard takes it at the current grades.
 pub proof fn dug_ore_is_current(state: State, step: Step) {
   require balances(state)
   require every origin: Origin { claimed_by(step, origin) <= lying(state.yard, origin) }
-  claim has_standing_grades(state, step)
+  claim has_current_grades(state, step)
 
-  prove every cell in step.cells { standing_grade(state, cell.lot) == cell.grade } by {
+  prove every cell in step.cells { current_grade(state, cell.lot) == cell.grade } by {
     spec origin = Origin {
       pile: step.cut.pile,
       station: step.cut.station,
@@ -261,16 +261,21 @@ pub proof fn dug_ore_is_current(state: State, step: Step) {
   }
 }
 
-// Whether a lot that stood is now withdrawn, and a deposit with its pile, its stations and its
+// Whether this change withdraws the old lot, and a deposit with its pile, its stations and its
 // grade lies just where it did.
-pub spec fn replacement_is_made(before: State, after: State, id: LotId, deposit: Deposit) -> Bool {
-  before.lots.row(id) is some(was)
+pub spec fn replacement_is_made(
+  before: State,
+  after: State,
+  old_lot: LotId,
+  deposit: Deposit,
+) -> Bool {
+  before.lots.row(old_lot) is some(was)
     and was.withdrawal is none
-    and after.lots.row(id)?.withdrawal is not none
+    and after.lots.row(old_lot)?.withdrawal is not none
     and deposit.pile == was.deposit.pile
     and deposit.first == was.deposit.first
     and deposit.last == was.deposit.last
-    and standing_grade(before, id) == deposit.grade
+    and current_grade(before, old_lot) == deposit.grade
     and after.yard.has_swapped_layers(before.yard, was.deposit.lot, deposit)
 }
 
@@ -280,7 +285,7 @@ pub spec fn lots_are_laid(before: State, after: State) -> Bool {
     if before.lots.row(id) is none and after.lots.row(id) is some(lot) {
       lot.deposit.lot == id and match lot.replaces {
         none => after.yard.has_gained(before.yard, lot.deposit)
-        some(mistaken) => replacement_is_made(before, after, mistaken, lot.deposit)
+        some(old_lot) => replacement_is_made(before, after, old_lot, lot.deposit)
       }
     }
   }
@@ -296,7 +301,7 @@ pub spec fn corrections_are_made(before: State, after: State) -> Bool {
   every id: LotId {
     if is_corrected(before, after, id) and after.lots.row(id) is some(lot) {
       if lot.withdrawal is none {
-        after.yard.has_regraded(before.yard, lot.deposit, lot.grade())
+        after.yard.has_regraded(before.yard, lot.deposit, lot.current_grade())
       } else {
         after.yard.has_lost(before.yard, lot.deposit) or any other: LotId {
           is_new_lot(before, after, other) and after.lots.row(other)?.replaces == id

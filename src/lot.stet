@@ -22,8 +22,7 @@ pub data Lot {
   replaces: LotId? = none,  // the lot that was withdrawn to make way for this one
 }
 
-// The grade that stands today.
-pub fn Lot.grade(self) -> Grade { @assays.last()?.grade else @deposit.grade }
+pub fn Lot.current_grade(self) -> Grade { @assays.last()?.grade else @deposit.grade }
 
 pub spec fn Lot.has_had(self, grade: Grade) -> Bool {
   grade == @deposit.grade or any assay in @assays { assay.grade == grade }
@@ -46,7 +45,9 @@ pub fn Lot.extends(self, earlier: Lot) -> Bool {
 // A number can't be used twice, so it's safe to repeat an assay whose reply was lost.
 pub fn Lot.add_assay(edit self, number: AssayNumber, assay: Assay) {
   claim succeeds == (old @withdrawal is none and number == old @assays.size + 1)
-  claim if succeeds { @assays == old @assays + [assay] and @grade() == assay.grade }
+  claim if succeeds {
+    @assays == old @assays + [assay] and @current_grade() == assay.grade
+  }
 
   @check_not_withdrawn()
   if @assays.get(number - 1) is some(saved) {

@@ -62,7 +62,7 @@ test "an assay makes a trial stale only while a cut would take a different grade
   expect mine.send("BLEND") == tried
 }
 
-test "a commit is judged on the grades that stand" {
+test "a commit is judged on the current grades" {
   var mine = site.with_layered_pile()
   mine.accepts(["BEGIN cape", "CUT face north 1 200", "ASSAY 2 1 {lean} lab"])
   expect mine.send("REFRESH")

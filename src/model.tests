@@ -229,10 +229,10 @@ fn Model.assay(edit self, lot: Int, number: Int, grade: [Int; 4]) {
 
   if number > grades.size { fail Refused { code: "missing" } }
   @lots[lot] = Lot { grades: grades + [grade] }
-  @piles = @piles.map(pile => pile.map(station => @at_todays_grades(station)))
+  @piles = @piles.map(pile => pile.map(station => @at_current_grades(station)))
 }
 
-fn Model.at_todays_grades(self, grains: [Grain]) -> List<Grain> {
+fn Model.at_current_grades(self, grains: [Grain]) -> List<Grain> {
   grains.map(grain => {
     Grain { ..grain, grade: @lots.get(grain.lot)?.grades.last() else panic("it was laid") }
   })
@@ -252,19 +252,19 @@ fn Model.withdraw(edit self, lot: Int) {
 }
 
 // The new lot's kilograms are dealt out as a deposit's are, but go in where the old lot's began.
-fn Model.replace(edit self, mistaken: Int, lot: Int, kilograms: Int) {
-  grade = @lot_to_correct(mistaken).grades.last() else panic("it was laid")
+fn Model.replace(edit self, old_lot: Int, lot: Int, kilograms: Int) {
+  grade = @lot_to_correct(old_lot).grades.last() else panic("it was laid")
   var places = List<(Int, Int, Int)>()
   for pile, stations in @piles {
     for station, grains in reverse stations {
-      if grains.find_where(grain => grain.lot == mistaken) is some(height) {
+      if grains.find_where(grain => grain.lot == old_lot) is some(height) {
         places.push((pile, station, height))
       }
     }
   }
 
   var mended = copy self
-  mended.withdraw(mistaken)
+  mended.withdraw(old_lot)
   if kilograms < places.size { fail Refused { code: "bad" } }
   for dealt in 0..kilograms {
     (pile, station, height) = places[dealt % places.size]
@@ -394,22 +394,22 @@ fn expect_on_record(edit mine: Site, plan: Plan, who: Str) {
 fn expect_same_restatements(edit mine: Site, model: Model) {
   var statuses = List<Text>(), traces = Map<Int, List<Text>>()
   for ship in model.sailed.sorted_by(sailed => sailed.shipment) {
-    today = model.at_todays_grades(ship.grains)
+    current = model.at_current_grades(ship.grains)
     restated = listed(mine.send("SHIPMENT {ship.shipment}", "observer"))
       .filter(line => line.starts_with("restated "))
-    if today == ship.grains {
+    if current == ship.grains {
       expect restated.is_empty()
     } else {
-      expect restated == ["restated {judge(today)}"]
+      expect restated == ["restated {judge(current)}"]
     }
 
     known = breaches(ship.grains)
     status = if known.is_empty() { "committed" } else { "excepted" }
-    flag = if breaches(today).all(breach => known.has(breach)) { "" } else { " offspec" }
+    flag = if breaches(current).all(breach => known.has(breach)) { "" } else { " offspec" }
     statuses.push("{ship.shipment} {status}{flag}")
-    for lot in Set.of(today.map(grain => grain.lot)) {
-      took = thousandths(today.count(grain => grain.lot == lot))
-      traces.get_or_insert(lot, []).push("{ship.shipment} took={took} {judge(today)}")
+    for lot in Set.of(current.map(grain => grain.lot)) {
+      took = thousandths(current.count(grain => grain.lot == lot))
+      traces.get_or_insert(lot, []).push("{ship.shipment} took={took} {judge(current)}")
     }
   }
 

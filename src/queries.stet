@@ -103,7 +103,7 @@ pub fn list_steps(steps: [Step]) -> List<Text> {
 fn describe_lot(state: State, id: LotId) -> Text {
   lot = state.lot(id)
   deposit = lot.deposit
-  blend = ore.mix([ore.Cell { lot: id, tonnes: deposit.tonnes, grade: lot.grade() }])
+  blend = ore.mix([ore.Cell { lot: id, tonnes: deposit.tonnes, grade: lot.current_grade() }])
   "pile={deposit.pile} first={deposit.first} last={deposit.last} {blend.describe()} "
     + lot.signature.describe()
     + if lot.withdrawal is none { "" } else { " withdrawn" }

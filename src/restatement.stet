@@ -1,6 +1,6 @@
-// What a committed shipment's ore comes to at today's grades. Nothing here is saved, so it can't
+// What a committed shipment's ore comes to at current grades. Nothing here is saved, so it can't
 // fall behind an assay, and the shipment's own record never changes.
-import ./ledger { standing_grade }
+import ./ledger { current_grade }
 import ./ore { Analyte, Blend, Cell, Grade }
 import ./shipment { Shipment }
 import ./state { State }
@@ -13,18 +13,18 @@ pub data Restatement {
   is_regraded: Bool,  // Some lot's grade isn't the one that it was committed with.
 }
 
-// Whether a blend is that of these cuts' ore, with each lot at its standing grade.
+// Whether a blend is that of these cuts' ore, with each lot at its current grade.
 spec fn is_restated(blend: Blend, state: State, steps: [Step]) -> Bool {
   blend.tonnes.units == steps.sum(step => step.cells.sum(cell => cell.tonnes.units))
     and every analyte: Analyte {
       blend.content(analyte) == steps.sum(step => {
-        step.cells.sum(cell => cell.tonnes.units * standing_percent(state, cell.lot, analyte))
+        step.cells.sum(cell => cell.tonnes.units * current_percent(state, cell.lot, analyte))
       })
     }
 }
 
-spec fn standing_percent(state: State, id: LotId, analyte: Analyte) -> Int {
-  grade = standing_grade(state, id) else return 0
+spec fn current_percent(state: State, id: LotId, analyte: Analyte) -> Int {
+  grade = current_grade(state, id) else return 0
   grade.percent(analyte).units
 }
 
@@ -42,53 +42,53 @@ fn saved_cuts(state: State, name: Name) -> List<Step> {
 // Restates shipments for one reply. A page of them can have a million cells, and reading a lot
 // unpacks its whole history, so this reads each lot only once.
 pub type Restater { pub readonly state: read State, grades: Map<LotId, Grade> = Map() }
-  claim every id, grade in @grades { standing_grade(@state, id) == grade }
+  claim every id, grade in @grades { current_grade(@state, id) == grade }
 
 pub fn Restater.new(state: State) -> Restater { Restater { state } }
 
 fn Restater.grade_of(edit self, id: LotId) -> Grade {
-  claim standing_grade(@state, id) == result
+  claim current_grade(@state, id) == result
 
   if @grades.get(id) is some(known) { return known }
   lot = @state.lots.get(id) else panic("all ore comes from a recorded lot")
-  @grades[id] = lot.grade()
-  lot.grade()
+  @grades[id] = lot.current_grade()
+  lot.current_grade()
 }
 
-fn Restater.at_standing_grades(edit self, cells: [Cell]) -> List<Cell> {
+fn Restater.at_current_grades(edit self, cells: [Cell]) -> List<Cell> {
   claim result.sum(cell => cell.tonnes.units) == cells.sum(cell => cell.tonnes.units)
   claim every analyte: Analyte {
     result.sum(cell => cell.tonnes.units * cell.grade.percent(analyte).units)
-      == cells.sum(cell => cell.tonnes.units * standing_percent(@state, cell.lot, analyte))
+      == cells.sum(cell => cell.tonnes.units * current_percent(@state, cell.lot, analyte))
   }
 
-  claim (result == cells) == every cell in cells { standing_grade(@state, cell.lot) == cell.grade }
+  claim (result == cells) == every cell in cells { current_grade(@state, cell.lot) == cell.grade }
 
-  var today = List<Cell>()
+  var current = List<Cell>()
   for at, cell in cells {
-    // Each cell so far has kept its lot and its weight, and has its lot's standing grade.
-    invariant today.size == at and every i in 0..at {
-      today[i].lot == cells[i].lot
-        and today[i].tonnes == cells[i].tonnes
-        and standing_grade(@state, cells[i].lot) == today[i].grade
+    // Each cell so far has kept its lot and its weight, and has its lot's current grade.
+    invariant current.size == at and every i in 0..at {
+      current[i].lot == cells[i].lot
+        and current[i].tonnes == cells[i].tonnes
+        and current_grade(@state, cells[i].lot) == current[i].grade
     }
 
     invariant every analyte: Analyte {
-      today.sum(each => each.tonnes.units * each.grade.percent(analyte).units)
-        == cells[..at].sum(each => each.tonnes.units * standing_percent(@state, each.lot, analyte))
+      current.sum(each => each.tonnes.units * each.grade.percent(analyte).units)
+        == cells[..at].sum(each => each.tonnes.units * current_percent(@state, each.lot, analyte))
     }
 
-    today.push(Cell { ..cell, grade: @grade_of(cell.lot) })
+    current.push(Cell { ..cell, grade: @grade_of(cell.lot) })
   }
 
-  today
+  current
 }
 
 pub fn Restater.restate(edit self, name: Name) -> Restatement {
   claim every steps: List<Step> {
     if ledger.has_filed(@state, name, steps) {
       is_restated(result.blend, @state, steps)
-        and result.is_regraded == any step in steps { not ledger.has_standing_grades(@state, step) }
+        and result.is_regraded == any step in steps { not ledger.has_current_grades(@state, step) }
     }
   }
 
@@ -96,10 +96,9 @@ pub fn Restater.restate(edit self, name: Name) -> Restatement {
   var blend = Blend {}, is_regraded = false
   for at, step in saved {
     invariant is_restated(blend, @state, saved[..at])
-    invariant is_regraded
-      == any done in saved[..at] { not ledger.has_standing_grades(@state, done) }
+    invariant is_regraded == any done in saved[..at] { not ledger.has_current_grades(@state, done) }
 
-    cells = @at_standing_grades(step.cells)
+    cells = @at_current_grades(step.cells)
     blend = blend.plus(cells)
     if cells != step.cells { is_regraded = true }
   }
@@ -109,11 +108,11 @@ pub fn Restater.restate(edit self, name: Name) -> Restatement {
 
 // Whether the restated blend has a breach that the committed blend didn't.
 pub fn Restater.is_offspec(edit self, name: Name, shipment: Shipment) -> Bool {
-  claim every steps: List<Step>, today: Blend {
-    if ledger.has_filed(@state, name, steps) and is_restated(today, @state, steps) {
+  claim every steps: List<Step>, restated: Blend {
+    if ledger.has_filed(@state, name, steps) and is_restated(restated, @state, steps) {
       result
         == (shipment.load is some(load) and any breach: Breach {
-          shipment.target.is_breached_by(today, breach)
+          shipment.target.is_breached_by(restated, breach)
             and not shipment.target.is_breached_by(load.blend, breach)
         })
     }

@@ -80,7 +80,7 @@ spec fn comes_from(cells: [Cell], layers: [Cell]) -> Bool {
 }
 
 // Whether these cuts were tried at the grades that their stations have now.
-pub spec fn have_current_grades(yard: Yard, steps: [Step]) -> Bool {
+pub spec fn have_station_grades(yard: Yard, steps: [Step]) -> Bool {
   every step in steps {
     comes_from(step.cells, yard.layers_at(step.cut.pile, step.cut.station))
   }
@@ -95,7 +95,7 @@ proof fn cuts_leave_grades(yard: Yard, steps: [Step], pile: Name, station: Int) 
   }
 }
 
-proof fn cut_takes_current_grades(yard: Yard, earlier: [Step], cut: Cut) {
+proof fn cut_takes_station_grades(yard: Yard, earlier: [Step], cut: Cut) {
   claim comes_from(ore_for(yard, earlier, cut), yard.layers_at(cut.pile, cut.station))
 
   cuts_leave_grades(yard, earlier, cut.pile, cut.station)
@@ -104,12 +104,12 @@ proof fn cut_takes_current_grades(yard: Yard, earlier: [Step], cut: Cut) {
 // A trial isn't stale exactly when all its cuts hold, and their grades haven't changed.
 pub proof fn holding_leaves_out_only_grades(yard: Yard, steps: [Step]) {
   claim if can_be_dug(yard, steps) {
-    all_cuts_hold(yard, steps) and have_current_grades(yard, steps)
+    all_cuts_hold(yard, steps) and have_station_grades(yard, steps)
   }
 
   claim if yard.has_one_grade_per_lot()
       and all_cuts_hold(yard, steps)
-      and have_current_grades(yard, steps) {
+      and have_station_grades(yard, steps) {
     can_be_dug(yard, steps)
   }
 
@@ -119,7 +119,7 @@ pub proof fn holding_leaves_out_only_grades(yard: Yard, steps: [Step]) {
       those_made(yard, steps[..at]) == steps[..at]
         and comes_from(ore_for(yard, steps[..at], cut), yard.layers_at(cut.pile, cut.station))
     } by {
-      cut_takes_current_grades(yard, steps[..at], steps[at].cut)
+      cut_takes_station_grades(yard, steps[..at], steps[at].cut)
     }
   }
 }

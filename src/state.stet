@@ -114,7 +114,7 @@ fn cells_balance(before: State, after: State) -> Bool {
       if was is none {
         tally_lot(edit unexplained, id, lot.deposit, -1)
       } else if lot.withdrawal is not none {
-        tally_lot(edit unexplained, id, Deposit { ..lot.deposit, grade: lot.grade() }, 1)
+        tally_lot(edit unexplained, id, Deposit { ..lot.deposit, grade: lot.current_grade() }, 1)
       } else {
         tally_assay(edit unexplained, before.yard, lot)
       }
@@ -147,7 +147,12 @@ fn tally_assay(edit totals: Tally, yard: Yard, lot: Lot) {
   for row in yard.stacks.all().under(lot.deposit.pile) {
     cells = row.read(stack => stack.layers.filter(cell => cell.lot == lot.deposit.lot))
     tally(edit totals, row.key(), cells, 1)
-    tally(edit totals, row.key(), cells.map(cell => Cell { ..cell, grade: lot.grade() }), -1)
+    tally(
+      edit totals,
+      row.key(),
+      cells.map(cell => Cell { ..cell, grade: lot.current_grade() }),
+      -1,
+    )
   }
 }
 
@@ -174,8 +179,8 @@ pub fn State.lot(self, id: LotId) -> Lot {
 
 // Only the ore in the yard is regraded. A saved cut keeps the grades that it was committed with.
 pub fn State.record_assay(edit self, id: LotId, number: AssayNumber, assay: Assay) {
-  // Nothing but its number can stop an assay of a lot that stands, and the same one never counts
-  // twice.
+  // Nothing but its number can stop an assay of a lot that isn't withdrawn, and the same one never
+  // counts twice.
   claim succeeds
     == ((old @lots).row(id) is some(was)
       and was.withdrawal is none
@@ -218,34 +223,40 @@ pub fn State.record_withdrawal(edit self, id: LotId, withdrawal: Withdrawal) {
 // Withdraws a lot, and records a new one of another weight in its place.
 pub fn State.record_replacement(
   edit self,
-  old_id: LotId,
-  new_id: LotId,
+  old_lot: LotId,
+  new_lot: LotId,
   tonnes: Amount,
   withdrawal: Withdrawal,
 ) {
   claim if succeeds and ledger.balances(old self) { ledger.balances(self) }
   claim if succeeds {
-    @lots.row(new_id) is some(lot)
-      and ledger.replacement_is_made(old self, self, old_id, lot.deposit)
+    @lots.row(new_lot) is some(lot)
+      and ledger.replacement_is_made(old self, self, old_lot, lot.deposit)
   }
 
   claim (fails Refusal { code: :exists, .. })
-    == ledger.repeats_replacement(old self, old_id, new_id, tonnes, withdrawal.reason)
+    == ledger.repeats_replacement(old self, old_lot, new_lot, tonnes, withdrawal.reason)
 
-  proof ledger.shortfall_is_claimed(self, old_id)
-  var mistaken = @lot(old_id)
-  if @lots.get(new_id) is some(saved) {
-    is_repeat = saved.replaces == old_id
+  proof ledger.shortfall_is_claimed(self, old_lot)
+  var old_record = @lot(old_lot)
+  if @lots.get(new_lot) is some(saved) {
+    is_repeat = saved.replaces == old_lot
       and saved.deposit.tonnes == tonnes
-      and mistaken.withdrawal?.reason == withdrawal.reason
-    fail already_used("there is already a lot {new_id}", is_repeat)
+      and old_record.withdrawal?.reason == withdrawal.reason
+    fail already_used("there is already a lot {new_lot}", is_repeat)
   }
 
-  mistaken.withdraw(withdrawal)
-  deposit = Deposit { ..mistaken.deposit, lot: new_id, tonnes, grade: mistaken.grade() }
-  @yard.replace(mistaken.deposit, deposit)
-  @lots.put(old_id, mistaken)
-  @lots.insert(new_id, Lot { deposit, signature: withdrawal.signature, replaces: old_id })
+  old_record.withdraw(withdrawal)
+  deposit = Deposit {
+    ..old_record.deposit,
+    lot: new_lot,
+    tonnes,
+    grade: old_record.current_grade(),
+  }
+
+  @yard.replace(old_record.deposit, deposit)
+  @lots.put(old_lot, old_record)
+  @lots.insert(new_lot, Lot { deposit, signature: withdrawal.signature, replaces: old_lot })
 }
 
 pub fn State.shipment(self, name: Name) -> Shipment {
@@ -294,7 +305,7 @@ pub fn State.commit(
   shipment.check_open()
   trial.replay(edit @yard, steps)
   prove every step in steps {
-    if ledger.balances(old self) { ledger.has_standing_grades(old self, step) }
+    if ledger.balances(old self) { ledger.has_current_grades(old self, step) }
   } by {
     ledger.dug_ore_is_current(old self, step)
   }

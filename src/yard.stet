@@ -45,10 +45,16 @@ spec fn Deposit.is_laid_on(self, was: [Cell], now: [Cell], pile: Name, station: 
 }
 
 // Whether `now` is `was` with a deposit's share just where a lot lay, and none of that lot left.
-spec fn Deposit.is_laid_instead(self, lot: LotId, was: [Cell], now: [Cell], station: Int) -> Bool {
-  was.find_where(cell => cell.lot == lot) is some(height)
+spec fn Deposit.is_laid_instead(
+  self,
+  old_lot: LotId,
+  was: [Cell],
+  now: [Cell],
+  station: Int,
+) -> Bool {
+  was.find_where(cell => cell.lot == old_lot) is some(height)
     and now.get(height) is some(layer)
-    and now == was[..height] + [layer] + without(was[height..], lot)
+    and now == was[..height] + [layer] + without(was[height..], old_lot)
     and layer.lot == @lot
     and layer.grade == @grade
     and layer.tonnes.units == @share_at(@pile, station)
@@ -174,11 +180,11 @@ pub spec fn Yard.has_lost(self, was: Yard, deposit: Deposit) -> Bool {
 
 // Whether this is `was` with a deposit in a lot's place, and no other change to its piles or its
 // ore.
-pub spec fn Yard.has_swapped_layers(self, was: Yard, lot: LotId, deposit: Deposit) -> Bool {
+pub spec fn Yard.has_swapped_layers(self, was: Yard, old_lot: LotId, deposit: Deposit) -> Bool {
   identical(@piles, was.piles) and every pile: Name, station: Int {
     (before, now) = (was.layers_at(pile, station), @layers_at(pile, station))
     if deposit.covers(pile, station) {
-      deposit.is_laid_instead(lot, before, now, station)
+      deposit.is_laid_instead(old_lot, before, now, station)
     } else {
       now == before
     }
@@ -260,24 +266,24 @@ pub fn Yard.withdraw(edit self, deposit: Deposit) {
 
 // Takes back a deposit, and lays another on the same stations, with each layer where the old one
 // lay. If this fails, discard the Yard.
-pub fn Yard.replace(edit self, mistaken: Deposit, deposit: Deposit) {
-  require deposit.pile == mistaken.pile
-  require deposit.first == mistaken.first, deposit.last == mistaken.last
+pub fn Yard.replace(edit self, old_deposit: Deposit, deposit: Deposit) {
+  require deposit.pile == old_deposit.pile
+  require deposit.first == old_deposit.first, deposit.last == old_deposit.last
 
   claim if succeeds {
-    @has_moved(old self, deposit.tonnes.units - mistaken.tonnes.units, 0)
+    @has_moved(old self, deposit.tonnes.units - old_deposit.tonnes.units, 0)
   }
 
-  claim if succeeds { @has_swapped_layers(old self, mistaken.lot, deposit) }
+  claim if succeeds { @has_swapped_layers(old self, old_deposit.lot, deposit) }
 
   // All of the old lot was there to be taken back.
-  claim if succeeds and (old self).has_no_excess(mistaken) { (old self).has_all_of(mistaken) }
+  claim if succeeds and (old self).has_no_excess(old_deposit) { (old self).has_all_of(old_deposit) }
 
   // Each station's ore weighs what it would after a withdrawal and a deposit.
   claim if succeeds {
     every pile: Name, station: Int, lot: LotId, grade: Grade? {
       was = (old self).layers_at(pile, station)
-      is_gone = lot == mistaken.lot and mistaken.covers(pile, station)
+      is_gone = lot == old_deposit.lot and old_deposit.covers(pile, station)
       is_new = lot == deposit.lot and (grade is none or grade == deposit.grade)
       kilograms_of_lot(@layers_at(pile, station), lot, grade)
         == (if is_gone { 0 } else { kilograms_of_lot(was, lot, grade) })
@@ -286,15 +292,15 @@ pub fn Yard.replace(edit self, mistaken: Deposit, deposit: Deposit) {
   }
 
   before = copy self
-  @withdraw(mistaken)  // This makes room, even at a full station.
+  @withdraw(old_deposit)  // This makes room, even at a full station.
   @deposit(deposit)
   spec on_top = self
   for station in deposit.first..deposit.last + 1 {
-    invariant @has_moved(old self, deposit.tonnes.units - mistaken.tonnes.units, 0)
+    invariant @has_moved(old self, deposit.tonnes.units - old_deposit.tonnes.units, 0)
     invariant every pile: Name, other: Int {
       (was, now) = (before.layers_at(pile, other), @layers_at(pile, other))
       if deposit.covers(pile, other) and other < station {
-        deposit.is_laid_instead(mistaken.lot, was, now, other)
+        deposit.is_laid_instead(old_deposit.lot, was, now, other)
       } else {
         now == on_top.layers_at(pile, other)
       }
@@ -306,7 +312,7 @@ pub fn Yard.replace(edit self, mistaken: Deposit, deposit: Deposit) {
     }
 
     layers = before.stack(deposit.pile, station).layers
-    height = layers.find_where(cell => cell.lot == mistaken.lot) else panic("it was all there")
+    height = layers.find_where(cell => cell.lot == old_deposit.lot) else panic("it was all there")
     _ = @stacks.update((deposit.pile, station), stack => stack.sink_top_layer(height))
   }
 }
