@@ -4,22 +4,22 @@ import ./ledger
 import ./lot { Assay, AssayNumber, Withdrawal }
 import ./ore { Grade }
 import ./refusal { Refusal }
-import ./shipment { NewReason }
 import ./signature { Signature }
 import ./state { State }
 import ./target { Target }
 import ./trial { Trial }
 import ./units { Amount, LotId, Name, Station }
 import ./yard { Deposit }
+import ./reason { VisibleReason }
 
 pub type Command =
   | add_pile(name: Name, length: Station)
   | deposit(Deposit)
-  | assay(lot: LotId, number: AssayNumber, grade: Grade, reason: NewReason)
-  | withdraw(lot: LotId, reason: NewReason)
-  | replace(old_lot: LotId, new_lot: LotId, tonnes: Amount, reason: NewReason)
+  | assay(lot: LotId, number: AssayNumber, grade: Grade, reason: VisibleReason)
+  | withdraw(lot: LotId, reason: VisibleReason)
+  | replace(old_lot: LotId, new_lot: LotId, tonnes: Amount, reason: VisibleReason)
   | order(shipment: Name, target: Target)
-  | commit(trial: Frozen<Trial>, exception: NewReason?)
+  | commit(trial: Frozen<Trial>, exception: VisibleReason?)
 
 // Whether the records have all that a command says, and it's one that answers a repeat with
 // `exists`.

@@ -5,11 +5,11 @@ import ./lot { AssayNumber, max_assays }
 import ./ore { Analyte, Grade }
 import ./queries { Query, Survey }
 import ./refusal { Refusal }
-import ./shipment { NewReason }
 import ./stack { Method }
 import ./target { GradeLimits, Target, TonnageLimits }
 import ./units { Amount, LotId, Name, Percent, Station, Thousandths, Tonnes }
 import ./yard { Cut, Deposit }
+import ./reason { VisibleReason }
 
 const usual_ranking_size = 10
 const max_ranking_size = 100
@@ -20,7 +20,7 @@ pub type Request =
   | survey(Survey)
   | begin(shipment: Name)
   | in_trial(TrialRequest)
-  | commit(exception: NewReason?)
+  | commit(exception: VisibleReason?)
   | abort
 
 pub type TrialRequest =
@@ -180,13 +180,13 @@ fn parse_ranking_size(word: Str) -> Size {
 }
 
 // A reason is shown to other controllers, so it can't hold anything that would drive a terminal.
-fn parse_reason(words: [Str], what: Str) -> NewReason {
+fn parse_reason(words: [Str], what: Str) -> VisibleReason {
   text = words.join(" ")
   if text.char_list().any(c => c.is_unsafe_to_print()) {
     fail Refusal(:bad, "a reason can't have control characters")
   }
 
-  NewReason.of(unicode.trim(text))
+  VisibleReason.of(unicode.trim(text))
     else fail Refusal(:bad, "{what} needs a reason with a letter or digit")
 }
 

@@ -1,22 +1,11 @@
 // One shipment's record, and the rule for committing a blend to it.
-import unicode
 import server/store
 import ./ore { Blend }
 import ./refusal { Refusal }
 import ./signature { Signature }
 import ./target { Target }
 import ./units { Tonnes }
-
-// Why a blend was committed outside its limits, or why a lot was corrected.
-pub type Reason = Text where not it.is_blank()
-
-// A reason that's given today has to show a letter or a digit. Some that were saved earlier don't.
-pub type NewReason = Reason where it.char_list().any(is_visible_letter_or_digit)
-
-// Unicode counts the blank Hangul fillers as letters, but also marks them as ignorable.
-fn is_visible_letter_or_digit(c: Char) -> Bool {
-  (unicode.is_letter(c) or unicode.is_digit(c)) and not unicode.is_default_ignorable(c)
-}
+import ./reason { Reason }
 
 // What was committed. An exception is recorded in the name of whoever signed it.
 pub data Load { blend: Blend, exception: Reason?, signature: Signature }

@@ -6,13 +6,14 @@ import ./lot { Assay, AssayNumber, Lot, Withdrawal }
 import ./ore { Cell, Grade }
 import ./refusal { already_used, Refusal }
 import ./sequence
-import ./shipment { Load, Reason, Shipment }
+import ./shipment { Load, Shipment }
 import ./signature { Signature }
 import ./stack { kilograms_deposited, kilograms_reclaimed }
 import ./target { Target }
 import ./trial { Step }
 import ./units { Amount, LotId, Name }
 import ./yard { Deposit, Yard }
+import ./reason { Reason }
 
 pub type State {
   pub yard: Yard = Yard.new(),
