@@ -3,6 +3,7 @@
 import ./ledger
 import ./lot { Assay, AssayNumber, Withdrawal }
 import ./ore { Grade }
+import ./reason { VisibleReason }
 import ./refusal { Refusal }
 import ./signature { Signature }
 import ./state { State }
@@ -10,7 +11,6 @@ import ./target { Target }
 import ./trial { Trial }
 import ./units { Amount, LotId, Name, Station }
 import ./yard { Deposit }
-import ./reason { VisibleReason }
 
 pub type Command =
   | add_pile(name: Name, length: Station)

@@ -1,10 +1,10 @@
 // One lot's record: its deposit, and the corrections that have been added to it since.
 import ./ore { Grade }
+import ./reason { Reason }
 import ./refusal { already_used, Refusal }
 import ./signature { Signature }
 import ./units { LotId, Tonnes }
 import ./yard { Deposit }
-import ./reason { Reason }
 
 pub const max_assays = 100
 

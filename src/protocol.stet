@@ -4,12 +4,12 @@ import ./commands { Command }
 import ./lot { AssayNumber, max_assays }
 import ./ore { Analyte, Grade }
 import ./queries { Query, Survey }
+import ./reason { VisibleReason }
 import ./refusal { Refusal }
 import ./stack { Method }
 import ./target { GradeLimits, Target, TonnageLimits }
 import ./units { Amount, LotId, Name, Percent, Station, Thousandths, Tonnes }
 import ./yard { Cut, Deposit }
-import ./reason { VisibleReason }
 
 const usual_ranking_size = 10
 const max_ranking_size = 100
@@ -33,14 +33,6 @@ pub type TrialRequest =
   | drop(number: Size)
   | rank(bite: Amount, count: Size)
   | refresh
-
-// Whether it can leave its trial holding more memory.
-pub fn TrialRequest.can_add(self) -> Bool {
-  match self {
-    :cut(_) | :savepoint(_) | :refresh => true
-    :blend | :list_cuts | :roll_back(_) | :undo | :drop(_) | :rank(_, _) => false
-  }
-}
 
 pub fn parse(line: [u8]) -> Request {
   text = line.utf8() else fail Refusal(:unknown, "that isn't UTF-8 text")

@@ -7,7 +7,7 @@ pub type Code =
   | missing    // Nothing has that name or number.
   | exists     // This very request has been saved already.
   | conflict   // A different request has been saved with that name or number.
-  | buried     // The cut's method can't reach that ore yet.
+  | buried     // A cut's method can't reach that ore yet, or a DROP would cost a cut its ore.
   | short      // The station holds less than the cut asks for.
   | trial      // The command needs a trial and there's none, or the other way round.
   | stale      // The yard has changed under the trial's cuts.
@@ -18,6 +18,7 @@ pub type Code =
   | shipped    // A committed shipment has some of the lot.
   | withdrawn  // The lot has been taken back.
   | full       // One of the server's size limits has been reached.
+  | down       // Memory is too short for a trial to grow. A failed save is answered alike.
 
 pub data Refusal { code: Code, explanation: Text }
 

@@ -1,6 +1,7 @@
 // One controller's session, which may have a trial in progress. Nothing here waits.
 import ./commands { Command }
 import ./ledger
+import ./memory
 import ./protocol { Request, TrialRequest }
 import ./queries
 import ./ranking
@@ -71,6 +72,7 @@ pub fn Session.respond<E>(
       "OK"
     }
     :in_trial(trial_request) => {
+      memory.check_room_for(trial_request)
       edit current = @trial else fail no_trial()
       continue_trial(edit current, trial_request, state)
     }

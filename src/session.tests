@@ -1,3 +1,4 @@
+import runtime
 import ./site
 
 test "a trial keeps a running blend, and leaves the piles alone" {
@@ -61,6 +62,15 @@ test "a trial has at most a thousand cuts" {
   for _ in 0..1_000 { mine.accepts(["CUT top north 1 0.001"]) }
   expect mine.send(each("CUT top north 1 0.001", "RANK 1"))
     == "ERR full a trial has at most 1000 cuts"
+}
+
+test "short memory is noticed after a line's form, and before its trial" {
+  var mine = site.with_layered_pile()
+  runtime.simulate_memory_shortage(true)
+  expect mine.send("CUT top north 1").starts_with("ERR bad ")
+  expect mine.send(each("CUT top north 1 1", "SAVEPOINT here", "REFRESH"))
+    == "ERR down nothing was saved"
+  expect mine.send("UNDO") == "ERR trial BEGIN a trial first"
 }
 
 test "rolling back restores the blend and the ore, and forgets later savepoints" {

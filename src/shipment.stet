@@ -1,11 +1,11 @@
 // One shipment's record, and the rule for committing a blend to it.
 import server/store
 import ./ore { Blend }
+import ./reason { Reason }
 import ./refusal { Refusal }
 import ./signature { Signature }
 import ./target { Target }
 import ./units { Tonnes }
-import ./reason { Reason }
 
 // What was committed. An exception is recorded in the name of whoever signed it.
 pub data Load { blend: Blend, exception: Reason?, signature: Signature }

@@ -1,4 +1,6 @@
-// A site that handles requests as talk.stet does, but with no network and no disk.
+// A site that passes each line straight to a Session, with no network and no disk. Unlike
+// talk.stet, it makes no draft of the session, so a test here would see a refusal that damaged a
+// trial.
 import server/saved_state
 import ./commands { Command }
 import ./protocol

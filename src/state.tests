@@ -1,4 +1,5 @@
 // These tests break each rule in `State.rules` on purpose, which the commands never do.
+import ./ore
 import ./site
 import ./yard { Cut }
 

@@ -1,7 +1,6 @@
 // Handles one connection. A write gets its reply only once it's on disk.
 import error
 import net
-import serving
 import tasks
 import server/auth_throttle
 import server/config
@@ -16,10 +15,6 @@ import ./state { database }
 
 const max_line_size = 1_024
 const line_too_long = "ERR bad a line has at most {max_line_size} bytes\n"
-
-// The store stops adding records at 75% of the memory limit. Trials stop growing a little later,
-// and well before 87.5%, where a connection has no room for its replies.
-const max_memory_percent = 78
 
 pub const options: listener.Options = listener.Options {
   idle_timeout: 1h,
@@ -114,12 +109,7 @@ fn respond(edit session: Session, line: [u8], controller: Str) -> Text {
       and (old session).asks_for(request, command)
   }
 
-  parsed = protocol.parse(line)
-  if parsed is :in_trial(asked) and asked.can_add() and serving.lasts_past(max_memory_percent, 0) {
-    return describe_unsaved(may_be_saved: false)
-  }
-
-  session.respond(parsed, database.state(), command => save(command, controller))
+  session.respond(protocol.parse(line), database.state(), command => save(command, controller))
 }
 
 fn save(command: Command, controller: Str) -> Text {

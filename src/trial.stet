@@ -4,7 +4,7 @@
 import ./ledger { claimed_by, lying, Origin }
 import ./ore { Blend, Cell }
 import ./refusal { Refusal }
-import ./sequence { can_be_dug, can_follow, cut_holds, is_left_by, ore_for }
+import ./sequence { can_be_dug, can_follow, cut_holds, is_left_by }
 import ./units { Amount, LotId, Name }
 import ./yard { Cut, Yard }
 
@@ -184,7 +184,7 @@ pub fn Trial.drop_cut(edit self, yard: Yard, number: Size) {
     }
   }
 
-  @keep_first(number - 1)
+  @forget_savepoints_after(number - 1)
   @steps = rest
 }
 
@@ -238,10 +238,15 @@ pub fn Trial.refresh(edit self, yard: Yard) -> Size {
   0
 }
 
-// A savepoint goes when one of the cuts before it does.
 fn Trial.keep_first(edit self, count: Size) {
   require count <= @steps.size
 
-  @savepoints.retain((_, saved) => saved <= count)
+  @forget_savepoints_after(count)
   @steps.truncate(count)
+}
+
+// A savepoint goes when one of the cuts before it does. This keeps those that need only the first
+// `count` cuts.
+fn Trial.forget_savepoints_after(edit self, count: Size) {
+  @savepoints.retain((_, saved) => saved <= count)
 }
