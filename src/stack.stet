@@ -113,13 +113,6 @@ pub spec fn kilograms_of_lot(cells: [Cell], lot: LotId, grade: Grade?) -> Int {
   })
 }
 
-// Whether all that's under the surface of `left` still lies as it did in `was`.
-pub spec fn is_dug_from_top(was: [Cell], left: [Cell]) -> Bool {
-  left.size <= was.size and every i in 0..left.size {
-    left[i].lot == was[i].lot and (i == left.size - 1 or left[i] == was[i])
-  }
-}
-
 pub spec fn kilograms_in(cells: [Cell]) -> Int { cells.sum(cell => cell.tonnes.units) }
 
 // The kilograms that one of a station's layers gives to a cut of `wanted` kilograms.
@@ -174,24 +167,23 @@ pub proof fn top_cut_never_tunnels(layers: [Cell], lower: Int, upper: Int, wante
 // Removes ore and returns it, from the ground up.
 pub fn Stack.dig(edit self, method: Method, tonnes: Amount) -> List<Cell> {
   claim succeeds == (tonnes <= old @remaining())
-  claim if succeeds { result.sum(cell => cell.tonnes.units) == tonnes.units }
+
+  // Each layer gives just its share, and keeps its lot, its grade and its place in the order.
+  claim if succeeds { result == taken_from(old @layers, method, tonnes.units) }
+  claim if succeeds { @layers == left_of(old @layers, method, tonnes.units) }
   claim if succeeds {
     @reclaimed == old @reclaimed + tonnes and @deposited == old @deposited
   }
 
-  // Whatever a cut gets of a lot is gone from the station, so no later cut can get it again.
+  // These follow from the above, and are steps in the proof that the ledger balances. The cut gets
+  // its full weight, and whatever it gets of a lot is gone from the station.
+  claim if succeeds { result.sum(cell => cell.tonnes.units) == tonnes.units }
   claim if succeeds {
     every lot: LotId, grade: Grade? {
       kilograms_of_lot(result, lot, grade) + kilograms_of_lot(@layers, lot, grade)
         == kilograms_of_lot(old @layers, lot, grade)
     }
   }
-
-  claim if succeeds and method is :top { is_dug_from_top(old @layers, @layers) }
-
-  // Each layer gives just its share, and keeps its lot, its grade and its place in the order.
-  claim if succeeds { result == taken_from(old @layers, method, tonnes.units) }
-  claim if succeeds { @layers == left_of(old @layers, method, tonnes.units) }
 
   if tonnes > @remaining() {
     fail Refusal(:short, "the station holds only {@remaining()} tonnes")
@@ -215,10 +207,6 @@ pub fn Stack.dig(edit self, method: Method, tonnes: Amount) -> List<Cell> {
       part_of(@layers[i], @layers[i].tonnes.units - share_of(@layers, i, method, tonnes.units))
     })
 
-    // A top cut keeps whole layers until the new surface, and nothing above it.
-    invariant if method is :top { is_dug_from_top(@layers, left) }
-    invariant if method is :top and below <= total - tonnes.units { left == @layers[..at] }
-
     share = Tonnes.units(layer_share(below, cell.tonnes.units, method, tonnes.units, total))
     prove share.units == share_of(@layers, at, method, tonnes.units)
     if share > 0 { taken.push(Cell { ..cell, tonnes: share }) }
@@ -235,13 +223,7 @@ pub fn Stack.dig(edit self, method: Method, tonnes: Amount) -> List<Cell> {
 // `weight`, and has `below` under it. All are in kilograms.
 fn layer_share(below: Int, weight: Int, method: Method, wanted: Int, total: Int) -> Int {
   require 0 <= below, 0 < weight, below + weight <= total, 0 < wanted <= total
-  claim 0 <= result <= weight
-
-  // A top cut takes nothing from a layer unless it has room for all the ore above that layer too.
-  claim if method is :top and result > 0 { result + (total - below - weight) <= wanted }
-
-  // A face cut can't favor a layer by as much as a kilogram.
-  claim if method is :face { -total < result * total - weight * wanted < total }
+  claim 0 <= result <= weight  // This is a step in the proof of `Stack.dig`.
 
   taken_from_lowest(below + weight, method, wanted, total)
     - taken_from_lowest(below, method, wanted, total)

@@ -3,8 +3,8 @@ import server/store
 import ./ore { Cell, Grade }
 import ./refusal { already_used, Refusal }
 import ./stack {
-  kilograms_of_lot, is_dug_from_top, kilograms_deposited, kilograms_reclaimed, left_of, max_layers,
-  Method, regraded, Stack, taken_from, without,
+  kilograms_deposited, kilograms_of_lot, kilograms_reclaimed, left_of, max_layers, Method, regraded,
+  Stack, taken_from, without,
 }
 import ./units { Amount, LotId, Name, Station, Tonnes }
 

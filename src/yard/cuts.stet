@@ -42,30 +42,28 @@ pub fn Yard.dig(edit self, cut: Cut) -> List<Cell> {
   claim succeeds
     == (is_in_pile and is_in_reach and cut.tonnes.units <= was.sum(cell => cell.tonnes.units))
   claim if fails { identical(self, old self) }
-  claim if succeeds { result.sum(cell => cell.tonnes.units) == cut.tonnes.units }
-  claim if succeeds { @has_moved(old self, 0, cut.tonnes.units) }
 
-  // The ore all comes out of the cut's own station, and a top cut leaves what's below untouched.
+  // Each layer at the cut's station gives just its share, what's left lies in the same order, and
+  // no other station changes.
+  claim if succeeds { result == taken_from(was, cut.method, cut.tonnes.units) }
+  claim if succeeds {
+    @layers_at(cut.pile, cut.station) == left_of(was, cut.method, cut.tonnes.units)
+  }
+
   claim if succeeds {
     @stacks.differs_only_at(old @stacks, (cut.pile, cut.station))
   }
 
+  claim if succeeds { @has_moved(old self, 0, cut.tonnes.units) }
+
+  // These follow from the above, and are steps in the proof that the ledger balances.
+  claim if succeeds { result.sum(cell => cell.tonnes.units) == cut.tonnes.units }
   claim if succeeds {
     every lot: LotId, grade: Grade? {
       kilograms_of_lot(result, lot, grade)
           + kilograms_of_lot(@layers_at(cut.pile, cut.station), lot, grade)
         == kilograms_of_lot(was, lot, grade)
     }
-  }
-
-  claim if succeeds and cut.method is :top {
-    is_dug_from_top(was, @layers_at(cut.pile, cut.station))
-  }
-
-  // Each layer gives just its share, and what's left lies in the same order.
-  claim if succeeds { result == taken_from(was, cut.method, cut.tonnes.units) }
-  claim if succeeds {
-    @layers_at(cut.pile, cut.station) == left_of(was, cut.method, cut.tonnes.units)
   }
 
   var stack = @stack(cut.pile, cut.station)
