@@ -49,6 +49,26 @@ pub spec fn is_left_by(now: Yard, was: Yard, steps: [Step]) -> Bool {
   }
 }
 
+// No sequence has a face cut at a station that, when its turn comes, has ore on both sides.
+pub proof fn buried_face_is_never_cut(
+  yard: Yard,
+  steps: [Step],
+  at: Int,
+  near: Station,
+  far: Station,
+) {
+  require can_be_dug(yard, steps), 0 <= at < steps.size
+
+  spec cut = steps[at].cut
+
+  require cut.method is :face, near < cut.station < far
+
+  claim layers_after(yard, steps[..at], cut.pile, near).size == 0
+    or layers_after(yard, steps[..at], cut.pile, far).size == 0
+}
+
+// ## The rule for dropping a cut
+
 // The cuts that get made, if each is tried in its turn and passed over when it can't be made.
 pub spec fn those_made(yard: Yard, steps: [Step]) -> [Step] {
   last = steps.last() else return []
@@ -68,7 +88,49 @@ pub spec fn cut_holds(yard: Yard, steps: [Step], at: Int) -> Bool {
     }
 }
 
-pub spec fn all_cuts_hold(yard: Yard, steps: [Step]) -> Bool {
+// The other cuts, in the same order and with the same ore. `number` counts from 1.
+pub spec fn without_cut(steps: [Step], number: Int) -> [Step] {
+  if 1 <= number <= steps.size { steps[..number - 1] + steps[number..] } else { steps }
+}
+
+// Whether there is such a cut, and each later one that holds would still hold without it.
+pub spec fn can_drop(yard: Yard, steps: [Step], number: Int) -> Bool {
+  1 <= number <= steps.size and every at in number..steps.size {
+    if cut_holds(yard, steps, at) { cut_holds(yard, without_cut(steps, number), at - 1) }
+  }
+}
+
+// ## What follows from that rule
+
+// Stale or not, no other cut loses the ore that it could still take.
+pub proof fn drop_costs_no_cut_its_ore(yard: Yard, steps: [Step], number: Int) {
+  require can_drop(yard, steps, number)
+  claim every at in 0..steps.size {
+    if at != number - 1 and cut_holds(yard, steps, at) {
+      cut_holds(yard, without_cut(steps, number), if at < number { at } else { at - 1 })
+    }
+  }
+}
+
+pub proof fn drop_never_makes_a_trial_stale(yard: Yard, steps: [Step], number: Int) {
+  require yard.has_one_grade_per_lot(), can_be_dug(yard, steps), can_drop(yard, steps, number)
+  claim can_be_dug(yard, without_cut(steps, number))
+
+  holding_leaves_out_only_grades(yard, steps)
+  holding_leaves_out_only_grades(yard, without_cut(steps, number))
+}
+
+// A trial can lose any cut that the others can do without.
+pub proof fn spare_cut_can_be_dropped(yard: Yard, steps: [Step], number: Int) {
+  require 1 <= number <= steps.size, can_be_dug(yard, without_cut(steps, number))
+  claim can_drop(yard, steps, number)
+
+  holding_leaves_out_only_grades(yard, without_cut(steps, number))
+}
+
+// ## Steps in those proofs
+
+spec fn all_cuts_hold(yard: Yard, steps: [Step]) -> Bool {
   every at in 0..steps.size { cut_holds(yard, steps, at) }
 }
 
@@ -80,7 +142,7 @@ spec fn comes_from(cells: [Cell], layers: [Cell]) -> Bool {
 }
 
 // Whether these cuts were tried at the grades that their stations have now.
-pub spec fn have_station_grades(yard: Yard, steps: [Step]) -> Bool {
+spec fn have_station_grades(yard: Yard, steps: [Step]) -> Bool {
   every step in steps {
     comes_from(step.cells, yard.layers_at(step.cut.pile, step.cut.station))
   }
@@ -102,7 +164,7 @@ proof fn cut_takes_station_grades(yard: Yard, earlier: [Step], cut: Cut) {
 }
 
 // A trial isn't stale exactly when all its cuts hold, and their grades haven't changed.
-pub proof fn holding_leaves_out_only_grades(yard: Yard, steps: [Step]) {
+proof fn holding_leaves_out_only_grades(yard: Yard, steps: [Step]) {
   claim if can_be_dug(yard, steps) {
     all_cuts_hold(yard, steps) and have_station_grades(yard, steps)
   }
@@ -122,22 +184,4 @@ pub proof fn holding_leaves_out_only_grades(yard: Yard, steps: [Step]) {
       cut_takes_station_grades(yard, steps[..at], steps[at].cut)
     }
   }
-}
-
-// No sequence has a face cut at a station that, when its turn comes, has ore on both sides.
-pub proof fn buried_face_is_never_cut(
-  yard: Yard,
-  steps: [Step],
-  at: Int,
-  near: Station,
-  far: Station,
-) {
-  require can_be_dug(yard, steps), 0 <= at < steps.size
-
-  spec cut = steps[at].cut
-
-  require cut.method is :face, near < cut.station < far
-
-  claim layers_after(yard, steps[..at], cut.pile, near).size == 0
-    or layers_after(yard, steps[..at], cut.pile, far).size == 0
 }

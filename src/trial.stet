@@ -143,40 +143,15 @@ pub fn Trial.undo(edit self) {
 // Takes out one cut, counting from 1. The others keep their ore, so this is refused if one that
 // holds would stop holding, whether or not the trial is stale.
 pub fn Trial.drop_cut(edit self, yard: Yard, number: Size) {
-  spec was = old @steps
-
-  // Just that cut goes, and the others keep their order and their ore.
-  claim if succeeds { @steps == was[..number - 1] + was[number..] }
+  claim succeeds == sequence.can_drop(yard, old @steps, number)
+  claim if succeeds { @steps == sequence.without_cut(old @steps, number) }
   claim if fails { identical(self, old self) }
-  claim succeeds
-    == (1 <= number <= was.size and every at in number..was.size {
-      if cut_holds(yard, was, at) { cut_holds(yard, was[..number - 1] + was[number..], at - 1) }
-    })
-
-  // Stale or not, no other cut loses the ore that it could still take.
-  claim if succeeds {
-    every at in 0..was.size {
-      if at != number - 1 and cut_holds(yard, was, at) {
-        cut_holds(yard, @steps, if at < number { at } else { at - 1 })
-      }
-    }
-  }
-
-  // A trial that could be dug is never left with ore that's out of reach, and can lose any cut that
-  // the others can do without.
-  claim if yard.has_one_grade_per_lot() and can_be_dug(yard, was) { can_be_dug(yard, @steps) }
-  claim if 1 <= number <= was.size and can_be_dug(yard, was[..number - 1] + was[number..]) {
-    succeeds
-  }
 
   if not 1 <= number <= @steps.size {
     fail Refusal(:missing, "the trial has {@steps.size.with_noun("cut", "cuts")}")
   }
 
   rest = @steps[..number - 1] + @steps[number..]
-  proof sequence.holding_leaves_out_only_grades(yard, was)
-  proof sequence.holding_leaves_out_only_grades(yard, rest)
-
   (holds_now, would_hold) = (which_cuts_hold(yard, @steps), which_cuts_hold(yard, rest))
   for at in number..@steps.size {
     if holds_now[at] and not would_hold[at - 1] {
