@@ -2,8 +2,8 @@
 // use this, and `State.rules` has it proved of every change.
 import server/store
 import ./lot { Assay }
-import ./ore { Analyte, Blend, Grade }
-import ./sequence { can_be_dug, is_left_by }
+import ./ore { Blend, Grade, is_blend_of }
+import ./sequence { can_be_dug, cells_of, is_left_by }
 import ./stack { kilograms_of_lot }
 import ./state { State }
 import ./trial { Step }
@@ -176,15 +176,6 @@ pub spec fn has_filed(state: State, name: Name, steps: [Step]) -> Bool {
   every number: Int { state.steps.row((name, number)) == steps.get(number - 1) }
 }
 
-pub spec fn is_blend_of(blend: Blend, steps: [Step]) -> Bool {
-  blend.tonnes.units == steps.sum(step => step.cells.sum(cell => cell.tonnes.units))
-    and every analyte: Analyte {
-      blend.content(analyte) == steps.sum(step => {
-        step.cells.sum(cell => cell.tonnes.units * cell.grade.percent(analyte).units)
-      })
-    }
-}
-
 pub spec fn saved_blend(state: State, name: Name) -> Blend? {
   state.shipments.row(name)?.load?.blend
 }
@@ -204,7 +195,7 @@ pub spec fn has_shipped(before: State, after: State, name: Name, steps: [Step]) 
     and is_left_by(after.yard, before.yard, steps)
     and has_filed(after, name, steps)
     and saved_blend(after, name) is some(blend)
-    and is_blend_of(blend, steps)
+    and is_blend_of(blend, Blend {}, cells_of(steps))
 }
 
 spec fn is_new_commit(before: State, after: State, name: Name) -> Bool {

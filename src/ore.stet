@@ -18,6 +18,9 @@ pub fn Grade.percent(self, analyte: Analyte) -> Percent {
 // Some of one lot's ore, either lying at a station or taken from there by a cut.
 pub data Cell { lot: LotId, tonnes: Amount, grade: Grade }
 
+// Claims use this and the code uses `weigh`, so that one slip can't be in both.
+pub spec fn kilograms_in(cells: [Cell]) -> Int { cells.sum(cell => cell.tonnes.units) }
+
 pub fn weigh(cells: [Cell]) -> Tonnes { Tonnes.units(cells.sum(cell => cell.tonnes.units)) }
 
 // A mixture of ore. Each analyte's content is the sum of kilograms times thousandths of a percent.
@@ -32,14 +35,17 @@ pub fn Blend.content(self, analyte: Analyte) -> Int {
   }
 }
 
-pub fn Blend.plus(self, cells: [Cell]) -> Blend {
-  // Each cell counts in proportion to its weight.
-  claim result.tonnes.units == @tonnes.units + cells.sum(cell => cell.tonnes.units)
-  claim every analyte: Analyte {
-    result.content(analyte)
-      == @content(analyte)
+// Whether a blend is these cells mixed into `base`, with each counted in proportion to its weight.
+pub spec fn is_blend_of(blend: Blend, base: Blend, cells: [Cell]) -> Bool {
+  blend.tonnes.units == base.tonnes.units + kilograms_in(cells) and every analyte: Analyte {
+    blend.content(analyte)
+      == base.content(analyte)
         + cells.sum(cell => cell.tonnes.units * cell.grade.percent(analyte).units)
   }
+}
+
+pub fn Blend.plus(self, cells: [Cell]) -> Blend {
+  claim is_blend_of(result, self, cells)
 
   Blend {
     tonnes: @tonnes + weigh(cells),

@@ -1,7 +1,7 @@
 // Finds the cuts that could come next, and ranks them by how close they bring a blend to its
 // target.
-import ./ore { Analyte, Blend }
-import ./stack { kilograms_in, Method, taken_from }
+import ./ore { Blend, is_blend_of, kilograms_in }
+import ./stack { Method, taken_from }
 import ./target { Distance, Target }
 import ./units { Amount, Name, Station }
 import ./yard { Cut, Yard }
@@ -25,12 +25,8 @@ spec fn has_cut(candidates: [Candidate], method: Method, pile: Name, station: In
 spec fn Candidate.is_fair(self, yard: Yard, so_far: Blend, wanted: Int) -> Bool {
   cells = taken_from(yard.layers_at(@cut.pile, @cut.station), @cut.method, @cut.tonnes.units)
   @cut.tonnes.units == offer(yard, @cut.method, @cut.pile, @cut.station, wanted)
-    and @blend.tonnes.units == so_far.tonnes.units + @cut.tonnes.units
-    and every analyte: Analyte {
-      @blend.content(analyte)
-        == so_far.content(analyte)
-          + cells.sum(cell => cell.tonnes.units * cell.grade.percent(analyte).units)
-    }
+    and kilograms_in(cells) == @cut.tonnes.units
+    and is_blend_of(@blend, so_far, cells)
 }
 
 // Whether its worst miss says just how near its blend is to the aim.

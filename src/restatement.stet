@@ -1,7 +1,8 @@
 // What a committed shipment's ore comes to at current grades. Nothing here is saved, so it can't
 // fall behind an assay, and the shipment's own record never changes.
 import ./ledger { current_grade }
-import ./ore { Analyte, Blend, Cell, Grade }
+import ./ore { Blend, Cell, Grade, is_blend_of }
+import ./sequence { cells_of }
 import ./shipment { Shipment }
 import ./state { State }
 import ./target { Breach }
@@ -13,19 +14,13 @@ pub data Restatement {
   is_regraded: Bool,  // Some lot's grade isn't the one that it was committed with.
 }
 
-// Whether a blend is that of these cuts' ore, with each lot at its current grade.
-spec fn is_restated(blend: Blend, state: State, steps: [Step]) -> Bool {
-  blend.tonnes.units == steps.sum(step => step.cells.sum(cell => cell.tonnes.units))
-    and every analyte: Analyte {
-      blend.content(analyte) == steps.sum(step => {
-        step.cells.sum(cell => cell.tonnes.units * current_percent(state, cell.lot, analyte))
-      })
-    }
+// The same ore, with each lot at its current grade.
+spec fn restated_ore(state: State, cells: [Cell]) -> [Cell] {
+  cells.map(cell => Cell { ..cell, grade: current_grade(state, cell.lot) else cell.grade })
 }
 
-spec fn current_percent(state: State, id: LotId, analyte: Analyte) -> Int {
-  grade = current_grade(state, id) else return 0
-  grade.percent(analyte).units
+spec fn is_restated(blend: Blend, state: State, steps: [Step]) -> Bool {
+  is_blend_of(blend, Blend {}, restated_ore(state, cells_of(steps)))
 }
 
 fn saved_cuts(state: State, name: Name) -> List<Step> {
@@ -56,12 +51,7 @@ fn Restater.grade_of(edit self, id: LotId) -> Grade {
 }
 
 fn Restater.at_current_grades(edit self, cells: [Cell]) -> List<Cell> {
-  claim result.sum(cell => cell.tonnes.units) == cells.sum(cell => cell.tonnes.units)
-  claim every analyte: Analyte {
-    result.sum(cell => cell.tonnes.units * cell.grade.percent(analyte).units)
-      == cells.sum(cell => cell.tonnes.units * current_percent(@state, cell.lot, analyte))
-  }
-
+  claim result == restated_ore(@state, cells)
   claim (result == cells) == every cell in cells { current_grade(@state, cell.lot) == cell.grade }
 
   var current = List<Cell>()
@@ -71,11 +61,6 @@ fn Restater.at_current_grades(edit self, cells: [Cell]) -> List<Cell> {
       current[i].lot == cells[i].lot
         and current[i].tonnes == cells[i].tonnes
         and current_grade(@state, cells[i].lot) == current[i].grade
-    }
-
-    invariant every analyte: Analyte {
-      current.sum(each => each.tonnes.units * each.grade.percent(analyte).units)
-        == cells[..at].sum(each => each.tonnes.units * current_percent(@state, each.lot, analyte))
     }
 
     current.push(Cell { ..cell, grade: @grade_of(cell.lot) })

@@ -1,9 +1,12 @@
 // What it means to make a sequence of cuts on a yard. Only claims use this.
-import ./ore { Cell }
-import ./stack { kilograms_in, left_of, taken_from }
+import ./ore { Cell, kilograms_in }
+import ./stack { left_of, taken_from }
 import ./trial { Step }
 import ./units { max_stations, Name, Station }
 import ./yard { Cut, Yard }
+
+// All the ore that these cuts took.
+pub spec fn cells_of(steps: [Step]) -> [Cell] { steps.flat_map(step => step.cells) }
 
 // What lies at a station once these cuts are made.
 pub spec fn layers_after(yard: Yard, steps: [Step], pile: Name, station: Int) -> [Cell] {

@@ -1,6 +1,6 @@
 // The layers of ore at one station of a pile, and what each digging method takes from them.
 import server/store
-import ./ore { Cell, Grade }
+import ./ore { Cell, Grade, kilograms_in }
 import ./refusal { Refusal }
 import ./units { Amount, LotId, Tonnes }
 
@@ -15,6 +15,7 @@ pub type Stack {
   pub readonly deposited: Tonnes = 0,
   pub readonly reclaimed: Tonnes = 0,
 }
+  // This spells out `kilograms_in`, since it's part of the layout that saved/ records.
   claim @deposited.units == @layers.sum(cell => cell.tonnes.units) + @reclaimed.units
 
 pub Stack is store.Row
@@ -22,7 +23,7 @@ pub Stack is store.Row
 pub fn Stack.new() -> Stack { Stack {} }
 
 pub fn Stack.remaining(self) -> Tonnes {
-  claim result.units == @layers.sum(cell => cell.tonnes.units)
+  claim result.units == kilograms_in(@layers)
 
   @deposited - @reclaimed
 }
@@ -51,11 +52,12 @@ pub fn Stack.sink_top_layer(edit self, height: Size) {
 
   spec was = old @layers
   claim @layers == was[..height] + [was[was.size - 1]] + was[height..was.size - 1]
+  claim @deposited == old @deposited and @reclaimed == old @reclaimed
+
+  // This follows from the above, and is a step in the proof that the ledger balances.
   claim every lot: LotId, grade: Grade? {
     kilograms_of_lot(@layers, lot, grade) == kilograms_of_lot(was, lot, grade)
   }
-
-  claim @deposited == old @deposited and @reclaimed == old @reclaimed
 
   top = @layers.pop() else never
   @layers.insert(height, top)
@@ -112,8 +114,6 @@ pub spec fn kilograms_of_lot(cells: [Cell], lot: LotId, grade: Grade?) -> Int {
     if cell.lot == lot and (grade is none or grade == cell.grade) { cell.tonnes.units } else { 0 }
   })
 }
-
-pub spec fn kilograms_in(cells: [Cell]) -> Int { cells.sum(cell => cell.tonnes.units) }
 
 // The kilograms that one of a station's layers gives to a cut of `wanted` kilograms.
 spec fn share_of(layers: [Cell], at: Int, method: Method, wanted: Int) -> Int {
@@ -177,7 +177,7 @@ pub fn Stack.dig(edit self, method: Method, tonnes: Amount) -> List<Cell> {
 
   // These follow from the above, and are steps in the proof that the ledger balances. The cut gets
   // its full weight, and whatever it gets of a lot is gone from the station.
-  claim if succeeds { result.sum(cell => cell.tonnes.units) == tonnes.units }
+  claim if succeeds { kilograms_in(result) == tonnes.units }
   claim if succeeds {
     every lot: LotId, grade: Grade? {
       kilograms_of_lot(result, lot, grade) + kilograms_of_lot(@layers, lot, grade)
@@ -192,10 +192,9 @@ pub fn Stack.dig(edit self, method: Method, tonnes: Amount) -> List<Cell> {
   total = @remaining().units
   var taken = List<Cell>(), left = List<Cell>(), below = 0
   for at, cell in @layers {
-    invariant below == @layers[..at].sum(each => each.tonnes.units)
-    invariant taken.sum(each => each.tonnes.units)
-      == taken_from_lowest(below, method, tonnes.units, total)
-    invariant left.sum(each => each.tonnes.units) + taken.sum(each => each.tonnes.units) == below
+    invariant below == kilograms_in(@layers[..at])
+    invariant kilograms_in(taken) == taken_from_lowest(below, method, tonnes.units, total)
+    invariant kilograms_in(left) + kilograms_in(taken) == below
     invariant every lot: LotId, grade: Grade? {
       kilograms_of_lot(taken, lot, grade) + kilograms_of_lot(left, lot, grade)
         == kilograms_of_lot(@layers[..at], lot, grade)

@@ -2,9 +2,9 @@
 // are made again on a copy of the yard whenever it's used, so it notices other controllers'
 // changes.
 import ./ledger { claimed_by, lying, Origin }
-import ./ore { Blend, Cell }
+import ./ore { Blend, Cell, is_blend_of, kilograms_in }
 import ./refusal { Refusal }
-import ./sequence { can_be_dug, can_follow, cut_holds, is_left_by }
+import ./sequence { can_be_dug, can_follow, cells_of, cut_holds, is_left_by }
 import ./units { Amount, LotId, Name }
 import ./yard { Cut, Yard }
 
@@ -23,17 +23,8 @@ pub type Trial {
 
 pub fn Trial.new(shipment: Name) -> Trial { Trial { shipment } }
 
-spec fn kilograms(steps: [Step]) -> Int {
-  steps.sum(step => step.cells.sum(cell => cell.tonnes.units))
-}
-
 pub fn blend_of(steps: [Step]) -> Blend {
-  claim result.tonnes.units == kilograms(steps)
-  claim every analyte: ore.Analyte {
-    result.content(analyte) == steps.sum(step => {
-      step.cells.sum(cell => cell.tonnes.units * cell.grade.percent(analyte).units)
-    })
-  }
+  claim is_blend_of(result, Blend {}, cells_of(steps))
 
   var blend = Blend {}
   for step in steps { blend = blend.plus(step.cells) }
@@ -43,12 +34,14 @@ pub fn blend_of(steps: [Step]) -> Blend {
 // Makes the cuts again, and fails unless each takes exactly what it did when it was tried. Discard
 // the Yard if it fails.
 pub fn replay(edit yard: Yard, steps: [Step]) {
-  claim if succeeds { yard.has_moved(old yard, 0, kilograms(steps)) }
+  claim if succeeds { yard.has_moved(old yard, 0, kilograms_in(cells_of(steps))) }
 
   // No cut is out of reach when its turn comes, and the yard gives up just the cells that were
   // tried.
   claim succeeds == can_be_dug(old yard, steps)
   claim if succeeds { is_left_by(yard, old yard, steps) }
+
+  // This is a step in the proof that the ledger balances.
   claim if succeeds {
     every origin: Origin {
       lying(yard, origin) + steps.sum(step => claimed_by(step, origin)) == lying(old yard, origin)
@@ -63,7 +56,7 @@ pub fn replay(edit yard: Yard, steps: [Step]) {
 
     invariant can_be_dug(old yard, steps[..at])
     invariant is_left_by(yard, old yard, steps[..at])
-    invariant yard.has_moved(old yard, 0, kilograms(steps[..at]))
+    invariant yard.has_moved(old yard, 0, kilograms_in(cells_of(steps[..at])))
 
     cells = yard.dig(step.cut) catch refused {
       fail Refusal(:stale, "cut {at + 1} can no longer be made: {refused.explanation}")

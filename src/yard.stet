@@ -1,6 +1,6 @@
 // The stockpiles as they stand. Each way of changing their ore has a part in yard/.
 import server/store
-import ./ore { Cell, Grade }
+import ./ore { Cell, Grade, kilograms_in }
 import ./refusal { already_used, Refusal }
 import ./stack {
   kilograms_deposited, kilograms_of_lot, kilograms_reclaimed, left_of, max_layers, Method, regraded,

@@ -143,7 +143,8 @@ pub fn Yard.replace(edit self, old_deposit: Deposit, deposit: Deposit) {
   // All of the old lot was there to be taken back.
   claim if succeeds and (old self).has_no_excess(old_deposit) { (old self).has_all_of(old_deposit) }
 
-  // Each station's ore weighs what it would after a withdrawal and a deposit.
+  // This is a step in the proof that the ledger balances. Each station's ore weighs what it would
+  // after a withdrawal and a deposit.
   claim if succeeds {
     every pile: Name, station: Int, lot: LotId, grade: Grade? {
       was = (old self).layers_at(pile, station)

@@ -39,8 +39,7 @@ pub fn Yard.dig(edit self, cut: Cut) -> List<Cell> {
   spec is_in_pile = (old @piles).row(cut.pile) is some(pile) and cut.station <= pile.length
   spec is_in_reach = cut.method is :top or (old self).is_open_from_an_end(cut.pile, cut.station)
 
-  claim succeeds
-    == (is_in_pile and is_in_reach and cut.tonnes.units <= was.sum(cell => cell.tonnes.units))
+  claim succeeds == (is_in_pile and is_in_reach and cut.tonnes.units <= kilograms_in(was))
   claim if fails { identical(self, old self) }
 
   // Each layer at the cut's station gives just its share, what's left lies in the same order, and
@@ -57,7 +56,7 @@ pub fn Yard.dig(edit self, cut: Cut) -> List<Cell> {
   claim if succeeds { @has_moved(old self, 0, cut.tonnes.units) }
 
   // These follow from the above, and are steps in the proof that the ledger balances.
-  claim if succeeds { result.sum(cell => cell.tonnes.units) == cut.tonnes.units }
+  claim if succeeds { kilograms_in(result) == cut.tonnes.units }
   claim if succeeds {
     every lot: LotId, grade: Grade? {
       kilograms_of_lot(result, lot, grade)
